@@ -1,0 +1,22 @@
+# Notes
+
+## Open questions
+- **Should a penalty be able to change the order?** Everyone on a course has the same time limit,
+  and the penalty grows with the overrun. So it changes a runner's total, but never their place. If
+  the club wants more than that, such as a limit for each age class, the spec has to say so.
+- **What is an implausible penalty?** The spec doesn't say. Here it's any penalty for a runner within
+  the limit, more than five minutes for each started minute over it, or less than somebody who was
+  at least as fast got on the same course.
+- **What follows a rejected penalty?** Here no results are printed, for any course, since a module
+  that gave one bad answer can't be trusted with the others.
+
+## Rules that must always hold
+1. If I visited every control in order and finished, I get a place, whatever else I punched.
+2. Nobody gets a place without visiting every control in order. A control that's on the course twice
+   takes two visits, each in its proper place.
+3. If I mispunched, I'm told which controls were missing or out of order, and I'm blamed for no more
+   of them than it takes to explain my punches.
+4. No negative or implausible penalty reaches the results.
+5. I'm never placed behind somebody slower, and equal times share a place.
+6. Everyone who entered is in the results exactly once.
+7. The places are the ones that the club's old program gives, ties included.
