@@ -1,0 +1,13 @@
+// What the organizer has at the finish: the courses, and what each runner recorded.
+
+// The code on a control's flag.
+pub type Control = Int where it >= 0
+
+// The longest time that can be written as HH:MM:SS.
+pub const max_seconds = 100 * 3600 - 1
+pub type Seconds = Int where 0 <= it <= max_seconds
+
+// `time` runs from the start to the finish, and is none for a runner who didn't finish.
+pub data Runner { name: Text, time: Seconds?, punches: List<Control> }
+
+pub data Course { name: Text, time_limit: Seconds, controls: List<Control>, runners: List<Runner> }
