@@ -3,7 +3,7 @@
 import ./event { Control }
 
 // True if `visits` picks a punch for each control, and each comes after the one before it.
-spec fn are_visits(visits: [Int], controls: [Control], punches: [Control]) -> Bool {
+pub spec fn are_visits(visits: [Int], controls: [Control], punches: [Control]) -> Bool {
   visits.size == controls.size
     and (every i in 0..visits.size {
       0 <= visits[i] < punches.size and punches[visits[i]] == controls[i]
