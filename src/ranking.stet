@@ -1,0 +1,32 @@
+// Puts those who completed a course in order.
+import ./event { Runner, Seconds }
+import ./penalties { Penalty }
+
+pub data Finisher { runner: Runner, time: Seconds, penalty: Penalty }
+pub data Placing { place: Int, finisher: Finisher }
+
+pub fn Finisher.total(self) -> Int { @time + @penalty }
+
+// The best total comes first, and a place is one more than the number of better totals. So equal
+// totals share a place, and the places after a tie are skipped, as in 1, 2, 2, 4.
+pub spec fn is_ranked(placings: [Placing]) -> Bool {
+  (every i in 1..placings.size {
+    placings[i - 1].finisher.total() <= placings[i].finisher.total()
+  })
+    and (every placing in placings {
+      placing.place
+        == 1 + placings.count(other => other.finisher.total() < placing.finisher.total())
+    })
+}
+
+// Those who tie stay in the order that they were given in.
+pub fn rank(finishers: [Finisher]) -> List<Placing> {
+  claim is_permutation(result.map(placing => placing.finisher), finishers)
+  claim is_ranked(result)
+
+  sorted = finishers.sorted_by(finisher => finisher.total())
+  sorted.map(finisher => Placing {
+    place: 1 + sorted.count(other => other.total() < finisher.total()),
+    finisher,
+  })
+}
