@@ -21,13 +21,15 @@ pub type Failure =
   | wrong_count
   | rejected(time: Seconds, penalty: Int, objection: Objection)
 
-// A penalty is at most five minutes for each started minute over the limit, and never smaller than
-// that of somebody who was at least as fast.
-pub spec fn are_plausible(penalties: [Int], times: [Seconds], time_limit: Seconds) -> Bool {
+// A penalty is at most five minutes for each started minute over the limit.
+pub spec fn is_plausible(penalty: Int, time: Seconds, time_limit: Seconds) -> Bool {
+  0 <= penalty <= 300 * ((max(time - time_limit, 0) + 59) / 60)
+}
+
+// Nor is it ever smaller than that of somebody who was at least as fast.
+spec fn are_plausible(penalties: [Int], times: [Seconds], time_limit: Seconds) -> Bool {
   penalties.size == times.size
-    and (every i in 0..times.size {
-      0 <= penalties[i] <= 300 * ((max(times[i] - time_limit, 0) + 59) / 60)
-    })
+    and (every i in 0..times.size { is_plausible(penalties[i], times[i], time_limit) })
     and (every i in 0..times.size {
       every j in 0..times.size {
         if times[j] <= times[i] { penalties[j] <= penalties[i] }

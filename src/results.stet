@@ -1,0 +1,100 @@
+// Works out one course's results: who gets a place and which, and what the others did wrong.
+import ./event { Control, Course, Runner, Seconds }
+import ./faults { Fault }
+import ./penalties
+import ./punches { completes, visited_in_order }
+import ./ranking { Finisher, Placing, is_ranked }
+
+pub data Unplaced { runner: Runner, faults: List<Fault> }
+pub data Results { placings: List<Placing>, unplaced: List<Unplaced> }
+
+pub fn for_course(course: Course) -> Results {
+  // Everyone appears once, with a place if they earned one and without if they didn't.
+  claim if succeeds {
+    is_permutation(
+      result.placings.map(placing => placing.finisher.runner),
+      course.runners.filter(runner => earns_place(runner, course.controls)),
+    )
+  }
+
+  claim if succeeds {
+    result.unplaced.map(entry => entry.runner)
+      == course.runners.filter(runner => not earns_place(runner, course.controls))
+  }
+
+  claim if succeeds { is_ranked(result.placings) }
+
+  // Whatever Go answers, the faster of two runners is ahead, and equal times share a place.
+  claim if succeeds {
+    every a in result.placings {
+      every b in result.placings { (a.place < b.place) == (a.finisher.time < b.finisher.time) }
+    }
+  }
+
+  claim if succeeds {
+    every placing in result.placings { is_charged_fairly(placing.finisher, course.time_limit) }
+  }
+
+  // Everyone who mispunched is told of a fault, and nobody else is.
+  claim if succeeds {
+    every entry in result.unplaced {
+      entry.faults.is_empty() == visited_in_order(course.controls, entry.runner.punches)
+    }
+  }
+
+  qualified = course.runners.filter(runner => earns_place(runner, course.controls))
+  others = course.runners.filter(runner => not earns_place(runner, course.controls))
+  finishers = with_penalties(qualified, course.time_limit)
+  placings = ranking.rank(finishers)
+
+  spec ranked = placings.map(placing => placing.finisher)
+  proof permutation_map(ranked, finishers, finisher => finisher.runner)
+  prove ranked.map(finisher => finisher.runner) == placings.map(placing => placing.finisher.runner)
+  prove every placing in placings { finishers.has(placing.finisher) }
+  prove every a in placings {
+    every b in placings {
+      (a.place < b.place) == (a.finisher.total() < b.finisher.total())
+    }
+  } by {
+    ranking.places_follow_totals(placings, a, b)
+  }
+
+  unplaced =
+    others.map(runner => Unplaced { runner, faults: faults.find(course.controls, runner.punches) })
+
+  Results { placings, unplaced }
+}
+
+fn earns_place(runner: Runner, controls: [Control]) -> Bool {
+  claim result == (runner.time is not none and visited_in_order(controls, runner.punches))
+
+  runner.time is not none and completes(controls, runner.punches)
+}
+
+spec fn is_charged_fairly(finisher: Finisher, time_limit: Seconds) -> Bool {
+  finisher.runner.time == finisher.time
+    and penalties.is_plausible(finisher.penalty, finisher.time, time_limit)
+}
+
+fn with_penalties(runners: [Runner], time_limit: Seconds) -> List<Finisher> {
+  claim if succeeds { result.map(finisher => finisher.runner) == runners }
+  claim if succeeds {
+    every finisher in result { is_charged_fairly(finisher, time_limit) }
+  }
+
+  claim if succeeds {
+    every a in result {
+      every b in result {
+        if a.time <= b.time { a.penalty <= b.penalty }
+      }
+    }
+  }
+
+  times = runners.map(runner => runner.time else panic("only those who finished are charged"))
+  charges = penalties.calculate(times, time_limit)
+  List.filled_by(runners.size, i => Finisher {
+    runner: runners[i],
+    time: times[i],
+    penalty: charges[i],
+  })
+}

@@ -1,0 +1,32 @@
+import ./old_penalties { OldPenalties }
+
+fn course_with(runners: [Runner]) -> Course {
+  Course { name: "Long", time_limit: 600, controls: [31, 32], runners: copy runners }
+}
+
+test "only those who finished with every control get a place" {
+  late = Runner { name: "Late", time: 601, punches: [31, 32] }
+  lost = Runner { name: "Lost", time: 100, punches: [31] }
+  retired = Runner { name: "Retired", time: none, punches: [31, 32] }
+  wanderer = Runner { name: "Wanderer", time: 500, punches: [32, 31, 99, 32] }
+  results = for_course(course_with([late, lost, retired, wanderer]))
+
+  expect results.placings == [
+    Placing { place: 1, finisher: Finisher { runner: wanderer, time: 500, penalty: 0 } },
+    Placing { place: 2, finisher: Finisher { runner: late, time: 601, penalty: 120 } },
+  ]
+  expect results.unplaced == [
+    Unplaced { runner: lost, faults: [Fault { index: 1, control: 32, kind: :missing }] },
+    Unplaced { runner: retired, faults: [] },
+  ]
+}
+
+test "a course that nobody ran has empty results" {
+  expect for_course(course_with([])) == Results { placings: [], unplaced: [] }
+}
+
+test "a rejected penalty leaves no results" {
+  OldPenalties.calculate.answer_next(:ok([-60]))
+  course = course_with([Runner { name: "Ann", time: 700, punches: [31, 32] }])
+  expect for_course(course) fails :rejected(700, -60, :negative)
+}
