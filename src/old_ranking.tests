@@ -1,0 +1,93 @@
+// Compares the new ranking with the real Go module's, on made-up events.
+import random { Rng }
+import ./event { Control, Runner }
+import ./results { Results }
+
+// With so few codes, most courses repeat a control, and a wrong punch is often on the course.
+fn any_control(edit rng: Rng) -> Control { 31 + rng.below(6) }
+
+type Blunder = skips | strays | wrong_flag | swaps | punches_twice | runs_backward | gives_up
+
+fn commit(blunder: Blunder, edit punches: List<Control>, edit rng: Rng) {
+  if punches.is_empty() { return }
+  at = rng.below(punches.size)
+  match blunder {
+    :skips => _ = punches.remove(at)
+    :strays => punches.insert(rng.below(punches.size + 1), any_control(edit rng))
+    :wrong_flag => punches[at] = any_control(edit rng)
+    :swaps => punches.swap(at, rng.below(punches.size))
+    :punches_twice => punches.insert(at, punches[at])
+    :runs_backward => punches[at..].reverse()
+    :gives_up => punches.truncate(at)
+  }
+}
+
+// These make many ties, and fall on each side of the limit and of a started minute.
+const overruns = [-600, -599, -1, 0, 1, 59, 60, 61, 120, 121, 900]
+
+fn made_up_runner(name: Str, course: Course, edit rng: Rng) -> Runner {
+  var punches = copy course.controls
+  for _ in 0..rng.below(4) {
+    commit(Blunder.all[rng.below(Blunder.all.size)], edit punches, edit rng)
+  }
+
+  // Some notice, and go round again from partway.
+  if rng.chance(0.2) {
+    punches.extend(course.controls[rng.below(course.controls.size)..])
+  }
+
+  time = course.time_limit + overruns[rng.below(overruns.size)]
+  Runner { name, time: if rng.chance(0.1) { none } else { time }, punches }
+}
+
+fn made_up_course(seed: Int) -> Course {
+  var rng = random.new(seed)
+  var course = Course {
+    name: "Made up",
+    time_limit: 1800 + rng.below(3600),
+    controls: [],
+    runners: [],
+  }
+
+  for _ in 0..=rng.below(12) { course.controls.push(any_control(edit rng)) }
+  for number in 0..rng.below(60) {
+    runner = made_up_runner("Runner {number}", course, edit rng)
+    course.runners.push(runner)
+  }
+
+  course
+}
+
+fn lines_of(new: Results) -> List<Line> {
+  new.placings.map(placing => Line {
+    place: placing.place,
+    name: placing.finisher.runner.name,
+    penalty: placing.finisher.penalty,
+    total: placing.finisher.total(),
+  })
+}
+
+test "old and new rankings agree on a made-up event" {
+  course = made_up_course(each(0..1000))
+  expect lines_of(results.for_course(course)) == OldRanking.rank(course)
+}
+
+test "old and new rankings agree on any course at all" (course: Course) {
+  expect lines_of(results.for_course(course)) == OldRanking.rank(course)
+}
+
+test "the made-up events have plenty of ties, penalties, detours and mispunches" {
+  var runners = 0, tied = 0, penalized = 0, detoured = 0, missed = 0, misordered = 0
+  for seed in 0..100 {
+    course = made_up_course(seed)
+    Results { placings, unplaced } = results.for_course(course)
+    runners += course.runners.size
+    tied += placings.count(a => placings.count(b => a.place == b.place) > 1)
+    penalized += placings.count(placing => placing.finisher.penalty > 0)
+    detoured += placings.count(placing => placing.finisher.runner.punches != course.controls)
+    missed += unplaced.count(entry => entry.faults.any(fault => fault.kind is :missing))
+    misordered += unplaced.count(entry => entry.faults.any(fault => fault.kind is :out_of_order))
+  }
+
+  for count in [tied, penalized, detoured, missed, misordered] { expect count > runners / 12 }
+}
