@@ -1,0 +1,88 @@
+const two_courses = "course,limit,controls\nLong,1:00:00,31 32 31\nShort,0:30:00,33\n"
+
+fn courses_from(lines: Str) -> List<Course> { read_courses("course,limit,controls\n{lines}") }
+
+fn runners_from(lines: Str) -> List<Course> {
+  read_runners("runner,course,start,finish,punches\n{lines}", read_courses(two_courses))
+}
+
+test "runners are put on their courses" {
+  ann = Runner { name: "Lee, Ann", time: 2705, punches: [31, 99, 32] }
+  bo = Runner { name: "Bo", time: none, punches: [33] }
+  cy = Runner { name: "Cy", time: none, punches: [] }
+  expect runners_from(
+    "Bo,Short,10:00:00,,33\n\"Lee, Ann\",Long,10:00:00,10:45:05,31 99 32\nCy,Short,,,"
+  )
+    == [
+      Course { name: "Long", time_limit: 3600, controls: [31, 32, 31], runners: [ann] },
+      Course { name: "Short", time_limit: 1800, controls: [33], runners: [bo, cy] },
+    ]
+}
+
+test "a spreadsheet's habits are accepted" {
+  expect read_courses(
+    "\u{feff}Controls, Course ,Climb,LIMIT\r\n 031  32 , Long ,80,01:00:00\r\n,,,\r\n"
+  ) == [Course { name: "Long", time_limit: 3600, controls: [31, 32], runners: [] }]
+  expect runners_from("Ann, LONG ,,,")[0].runners.size == 1
+}
+
+test "a run may go past midnight" {
+  expect runners_from("Ann,Long,23:50:00,24:10:00,")[0].runners[0].time == 1200
+}
+
+test "one runner may enter two courses" {
+  expect runners_from("Ann,Long,,,\nAnn,Short,,,").all(course => course.runners.size == 1)
+}
+
+test "a mistake in the courses is reported with its line" {
+  expect read_courses("") fails Mistake { line: 1, message: "there's no course column" }
+  expect read_courses("course,controls") fails Mistake {
+    line: 1,
+    message: "there's no limit column",
+  }
+
+  expect courses_from(",1:00:00,31") fails Mistake { line: 2, message: "the course has no name" }
+  expect courses_from("A,1:00:00,") fails Mistake { line: 2, message: "A has no controls" }
+  expect courses_from("A,60,31") fails Mistake { line: 2, message: `the limit "60" isn't H:MM:SS` }
+  expect courses_from("A,1:00:00,31\n\na,1:00:00,32") fails Mistake {
+    line: 4,
+    message: "there are two courses named a",
+  }
+
+  expect courses_from("A,1:00:00,31,32") fails Mistake { line: 2, .. }
+}
+
+test "a mistake in the runners is reported with its line" {
+  expect runners_from(" ,Long,,,") fails Mistake { line: 2, message: "the runner has no name" }
+  expect runners_from("Ann,Lung,,,") fails Mistake {
+    line: 2,
+    message: "there's no course named Lung",
+  }
+
+  expect runners_from("Ann,Long,,,\nANN,Long,,,") fails Mistake { line: 3, .. }
+  expect runners_from("Ann,Long,,11:00:00,") fails Mistake {
+    line: 2,
+    message: `the start "" isn't H:MM:SS`,
+  }
+
+  expect runners_from("Ann,Long,ten,,") fails Mistake { line: 2, .. }
+}
+
+test "a finish has to be after the start" {
+  expect runners_from("Ann,Long,10:00:00,{each("10:00:00", "9:59:59")},") fails Mistake {
+    line: 2,
+    ..,
+  }
+}
+
+test "a punch has to be a number" {
+  word = each("x", "-31", "31.0", "99999999999999999999")
+  expect runners_from("Ann,Long,,,31 {word}") fails Mistake { line: 2, .. }
+}
+
+test "a damaged file is read or refused, without a panic" (position: u16, new_byte: u8?) {
+  var bytes = copy "\"Ann\",Long,10:00:00,10:45:05,31 32\nBo,Short,9:00:00,,33\n".bytes
+  at = Int(position) % bytes.size
+  if new_byte is some(byte) { bytes[at] = byte } else { bytes.truncate(at) }
+  _ = runners_from(bytes.utf8_lossy()) catch mistake { expect 2 <= mistake.line <= 4 }
+}
