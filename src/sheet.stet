@@ -1,0 +1,76 @@
+// Lays out one course's part of the results sheet.
+import printf { replace_control_chars }
+import unicode
+import ./event { Course }
+import ./faults { Kind }
+import ./ranking { Placing }
+import ./results { Results, Unplaced }
+import ./times
+
+pub fn format(course: Course, results: Results) -> Text {
+  name = replace_control_chars(course.name)
+  controls = course.controls.size.with_noun("control", "controls")
+  var text = "{name}: {controls}, time limit {times.format(course.time_limit)}\n\n"
+  text += if results.placings.is_empty() {
+    "Nobody completed this course.\n"
+  } else {
+    ranking_table(results.placings)
+  }
+
+  if not results.unplaced.is_empty() { text += "\nNot placed\n" }
+  for entry in results.unplaced { text += explanation(entry) }
+  text
+}
+
+fn ranking_table(placings: [Placing]) -> Text {
+  var rows: List<List<Text>> = [["Place", "Runner", "Time", "Penalty", "Total"]]
+  for at, Placing { place, finisher } in placings {
+    is_tied = placings.get(at - 1)?.place == place or placings.get(at + 1)?.place == place
+    rows.push([
+      if is_tied { "={place}" } else { "{place}" },
+      finisher.runner.name,
+      times.format(finisher.time),
+      if finisher.penalty > 0 { "+{times.format(finisher.penalty)}" } else { "" },
+      times.format(finisher.total()),
+    ])
+  }
+
+  unicode.format_table(rows, [:right, :left, :right, :right, :right])
+}
+
+table label(kind: Kind) -> Str {
+  :missing      => "missing"
+  :out_of_order => "out of order"
+}
+
+fn explanation(entry: Unplaced) -> Text {
+  outcome = if entry.runner.time is some(time) {
+    "mispunched ({times.format(time)})"
+  } else {
+    "did not finish"
+  }
+
+  var text = "  {replace_control_chars(entry.runner.name)} {outcome}\n"
+  if entry.runner.punches.is_empty() { return text + "    missing: every control\n" }
+
+  for kind in Kind.all {
+    controls = entry.faults
+      .filter(fault => fault.kind == kind)
+      .map(fault => "{fault.control} ({ordinal(fault.index + 1)})")
+    if not controls.is_empty() { text += "    {label(kind)}: {controls.join(", ")}\n" }
+  }
+
+  text
+}
+
+fn ordinal(number: Int) -> Text {
+  suffix = match (number / 10 % 10, number % 10) {
+    (1, _) => "th"
+    (_, 1) => "st"
+    (_, 2) => "nd"
+    (_, 3) => "rd"
+    else => "th"
+  }
+
+  "{number}{suffix}"
+}
