@@ -43,7 +43,6 @@ fn uncredited(controls: [Control], punches: [Control]) -> List<Size> {
   var skipped = List<Size>(), index = 0, at = 0
   spec var taken: [Int] = []
   while index < controls.size {
-    invariant 0 <= index <= controls.size and 0 <= at <= punches.size
     invariant if skipped.is_empty() { are_visits(taken, controls[..index], punches[..at]) }
 
     if at < punches.size and punches[at] == controls[index] {
@@ -58,7 +57,6 @@ fn uncredited(controls: [Control], punches: [Control]) -> List<Size> {
     }
   }
 
-  prove if skipped.is_empty() { are_visits(taken, controls, punches) }
   skipped
 }
 

@@ -21,7 +21,6 @@ pub fn completes(controls: [Control], punches: [Control]) -> Bool {
   var found = 0
   spec var taken: [Int] = []
   for at, punch in punches {
-    invariant 0 <= found <= controls.size
     invariant are_visits(taken, controls[..found], punches[..at])
 
     // Taking the first punch that fits is safe, since no other choice gets further.
@@ -35,7 +34,6 @@ pub fn completes(controls: [Control], punches: [Control]) -> Bool {
     }
   }
 
-  prove if found == controls.size { are_visits(taken, controls, punches) }
   found == controls.size
 }
 

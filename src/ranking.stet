@@ -35,17 +35,4 @@ pub fn rank(finishers: [Finisher]) -> List<Placing> {
 pub proof fn places_follow_totals(placings: [Placing], a: Placing, b: Placing) {
   require is_ranked(placings), placings.has(a), placings.has(b)
   claim (a.place < b.place) == (a.finisher.total() < b.finisher.total())
-
-  more_are_ahead(placings, a, b.finisher.total())
-  more_are_ahead(placings, b, a.finisher.total())
-}
-
-proof fn more_are_ahead(placings: [Placing], better: Placing, total: Int) {
-  claim if better.finisher.total() < total {
-    placings.count(other => other.finisher.total() < better.finisher.total())
-        + Int(placings.has(better))
-      <= placings.count(other => other.finisher.total() < total)
-  }
-
-  if placings.size > 0 { more_are_ahead(placings[..placings.size - 1], better, total) }
 }

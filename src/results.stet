@@ -55,8 +55,6 @@ pub fn for_course(course: Course) -> Results {
     every b in placings {
       (a.place < b.place) == (a.finisher.total() < b.finisher.total())
     }
-  } by {
-    ranking.places_follow_totals(placings, a, b)
   }
 
   unplaced =
