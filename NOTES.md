@@ -20,3 +20,17 @@
 5. I'm never placed behind somebody slower, and equal times share a place.
 6. Everyone who entered is in the results exactly once.
 7. The places are the ones that the club's old program gives, ties included.
+
+## Other rules
+- A control is missing if it has fewer punches than the course has visits to it. Any other fault is
+  out of order.
+- When either of two controls could be blamed, as after a swap, it's the one that was taken too soon.
+- A runner who didn't finish is told their faults too. The start may be empty if the finish is.
+- Runners who tie, and those without a place, are listed in the file's order. So are the courses.
+- Names and column headings are compared without case or outer spaces. Columns may be in any order,
+  other columns are ignored, and so are empty rows.
+- A name may be on a course only once, so that a card that's read twice can't take two places. The
+  same name may be on two courses.
+- A finish has to be after its start. Courses need different names, and at least one control each.
+- The first mistake in a file stops the run, and no sheet is printed.
+- Go has 30 seconds to answer for each course.
