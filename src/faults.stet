@@ -1,18 +1,58 @@
 // Explains a mispunch. The runner is credited with as many controls as they took in order, and each
 // of the others is a fault.
 import ./event { Control }
-import ./punches { are_visits, completes, visited_in_order }
+import ./punches { completes, earlier_punch_is_harmless, first_punch_decides, visited_in_order }
+
+part proofs/faults
 
 pub type Kind = missing | out_of_order
 
 // `index` is the position on the course, which tells two visits to one control apart.
 pub data Fault { index: Size, control: Control, kind: Kind }
 
+// The course from position `from` on, with the `blamed` positions struck off it.
+pub spec fn struck_off(controls: [Control], blamed: [Int], from: Int) -> [Control] {
+  decreases controls.size - from
+  claim result.size <= max(controls.size - from, 0) and every control in result { control >= 0 }
+
+  control = controls.get(from) else return []
+  rest = struck_off(controls, blamed, from + 1)
+  if blamed.has(from) { rest } else { [control] + rest }
+}
+
+// True if `blamed` lists positions on the course, in order, and the runner completed the rest of
+// it.
+pub spec fn explains(blamed: [Int], controls: [Control], punches: [Control]) -> Bool {
+  are_rising(blamed, 0, controls.size)
+    and visited_in_order(struck_off(controls, blamed, 0), punches)
+}
+
+spec fn are_rising(positions: [Int], from: Int, to: Int) -> Bool {
+  (every position in positions { from <= position < to })
+    and (every i in 0..positions.size {
+      every j in i + 1..positions.size { positions[i] < positions[j] }
+    })
+}
+
+// No explanation is shorter. Among those that are as short, this one blames the latest controls on
+// the course, which are the ones that were taken too soon. Only one list can be all that.
+pub spec fn is_best_explanation(blamed: [Int], controls: [Control], punches: [Control]) -> Bool {
+  explains(blamed, controls, punches)
+    and (every other: [Int] {
+      if explains(other, controls, punches) {
+        blamed.size < other.size
+          or (blamed.size == other.size and every i in 0..other.size { other[i] <= blamed[i] })
+      }
+    })
+}
+
 // Returns the faults in course order.
 pub fn find(controls: [Control], punches: [Control]) -> List<Fault> {
   claim result.is_empty() == visited_in_order(controls, punches)
   claim every fault in result { controls.get(fault.index) == fault.control }
+  claim is_best_explanation(result.map(fault => Int(fault.index)), controls, punches)
 
+  proof nothing_struck_off(controls, 0)
   if completes(controls, punches) { return [] }
   skipped = uncredited(controls, punches)
 
@@ -23,13 +63,16 @@ pub fn find(controls: [Control], punches: [Control]) -> List<Fault> {
   for index in skipped { spare.increment(controls[index]) }
 
   var faults = List<Fault>()
-  for index in skipped {
+  for done, index in skipped {
+    invariant faults.map(fault => Int(fault.index)) == skipped[..done]
+
     control = controls[index]
     edit left = spare.get_or_insert(control, 0)
     faults.push(Fault { index, control, kind: if left > 0 { :out_of_order } else { :missing } })
     left -= 1
   }
 
+  prove faults.map(fault => Int(fault.index)) == skipped
   faults
 }
 
@@ -38,15 +81,15 @@ pub fn find(controls: [Control], punches: [Control]) -> List<Fault> {
 fn uncredited(controls: [Control], punches: [Control]) -> List<Size> {
   claim if result.is_empty() { visited_in_order(controls, punches) }
   claim every index in result { index < controls.size }
+  claim is_best_explanation(result, controls, punches)
 
   best = most_in_order(controls, punches)
   var skipped = List<Size>(), index = 0, at = 0
-  spec var taken: [Int] = []
   while index < controls.size {
-    invariant if skipped.is_empty() { are_visits(taken, controls[..index], punches[..at]) }
+    invariant 0 <= index <= controls.size and 0 <= at <= punches.size
+    invariant skipped + walk(controls, punches, index, at) == walk(controls, punches, 0, 0)
 
     if at < punches.size and punches[at] == controls[index] {
-      spec taken = taken + [at]
       index += 1
       at += 1
     } else if at < punches.size and best[index][at + 1] == best[index][at] {
@@ -57,14 +100,26 @@ fn uncredited(controls: [Control], punches: [Control]) -> List<Size> {
     }
   }
 
+  proof walk_is_best(controls, punches)
+  proof nothing_struck_off(controls, 0)
+  prove skipped == walk(controls, punches, 0, 0)
   skipped
 }
 
 // In the result, `[index][at]` is how many of `controls[index..]` are in order in `punches[at..]`.
 fn most_in_order(controls: [Control], punches: [Control]) -> List<List<u32>> {
+  claim is_table(result, controls, punches, 0)
+
   var best = List.filled(controls.size + 1, List.filled(punches.size + 1, u32(0)))
   for index, control in reverse controls {
+    invariant is_table(best, controls, punches, index)
+
     for at, punch in reverse punches {
+      invariant is_table(best, controls, punches, index + 1)
+      invariant every done in at..=punches.size {
+        best[index][done] == most(controls, punches, index, done)
+      }
+
       best[index][at] = if punch == control {
         best[index + 1][at + 1] + 1
       } else {

@@ -29,6 +29,34 @@ test "one stray punch explains only one visit" {
   expect find([32, 33, 31, 34, 31], [31, 32, 33, 34]) == [misplaced(2, 31), missing(4, 31)]
 }
 
+// The next three don't rely on how the claims define the best explanation.
+const long_course: List<Control> = List.filled_by(30, index => 31 + index)
+
+test "on a long course, skipping a stretch is blamed on just those controls" {
+  from = each(0..30)
+  to = each(from + 1..=30)
+  var punches = copy long_course
+  punches.remove_range(from, to)
+  expect find(long_course, punches)
+    == List.filled_by(to - from, i => missing(from + i, 31 + from + i))
+}
+
+test "on a long course, a control that was taken too soon is the only fault" {
+  index = each(1..30)
+  var punches = copy long_course
+  control = punches.remove(index)
+  punches.insert(each(0..index), control)
+  expect find(long_course, punches) == [misplaced(index, control)]
+}
+
+test "on a long course, so is one that was put off past two others or more" {
+  index = each(0..28)
+  var punches = copy long_course
+  control = punches.remove(index)
+  punches.insert(each(index + 2..30), control)
+  expect find(long_course, punches) == [misplaced(index, control)]
+}
+
 // Every list of up to `size` codes from 1 to `codes`.
 fn all_lists(size: Int, codes: Int) -> List<List<Control>> {
   var lists: List<List<Control>> = [[]]

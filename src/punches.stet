@@ -82,3 +82,43 @@ proof fn count_visits(visits: [Int], controls: [Control], punches: [Control], co
     count_visits(visits[..last], controls[..last], punches[..visits[last]], control)
   }
 }
+
+pub proof fn earlier_punch_is_harmless(controls: [Control], punches: [Control]) {
+  require punches.size > 0
+  claim if visited_in_order(controls, punches[1..]) { visited_in_order(controls, punches) }
+
+  prove every visits: [Int] {
+    if are_visits(visits, controls, punches[1..]) {
+      are_visits(visits.map(at => at + 1), controls, punches)
+    }
+  }
+}
+
+// Lets a proof follow a run one punch at a time.
+pub proof fn first_punch_decides(controls: [Control], punches: [Control]) {
+  claim visited_in_order(controls, punches)
+    == if controls.size == 0 {
+      true
+    } else if punches.size == 0 {
+      false
+    } else {
+      visited_in_order(controls[if punches[0] == controls[0] { 1 } else { 0 }..], punches[1..])
+    }
+
+  if controls.size == 0 {
+    prove are_visits([], controls, punches)
+  } else if punches.size > 0 {
+    done = if punches[0] == controls[0] { 1 } else { 0 }
+    prove every visits: [Int] {
+      if are_visits(visits, controls, punches) {
+        are_visits(visits[done..].map(at => at - 1), controls[done..], punches[1..])
+      }
+    }
+
+    prove every visits: [Int] {
+      if are_visits(visits, controls[done..], punches[1..]) {
+        are_visits(range_list(0, done) + visits.map(at => at + 1), controls, punches)
+      }
+    }
+  }
+}
