@@ -1,7 +1,10 @@
 // Explains a mispunch. The runner is credited with as many controls as they took in order, and each
 // of the others is a fault.
 import ./event { Control }
-import ./punches { completes, earlier_punch_is_harmless, first_punch_decides, visited_in_order }
+import ./punches {
+  completes, earlier_punch_is_harmless, every_visit_needs_a_punch, first_punch_decides,
+  visited_in_order,
+}
 
 part proofs/faults
 
@@ -46,25 +49,73 @@ pub spec fn is_best_explanation(blamed: [Int], controls: [Control], punches: [Co
     })
 }
 
+// A control is called missing once for each punch that it's short of, so never if it has enough.
+// Those are the last of its faults.
+pub spec fn have_right_kinds(faults: [Fault], controls: [Control], punches: [Control]) -> Bool {
+  (every control: Control {
+    times_missing(faults, control) == max(controls.count_of(control) - punches.count_of(control), 0)
+  }) and are_missing_last(faults)
+}
+
+spec fn times_missing(faults: [Fault], control: Control) -> Int {
+  faults.count(fault => fault.control == control and fault.kind is :missing)
+}
+
+spec fn are_missing_last(faults: [Fault]) -> Bool {
+  every i in 0..faults.size {
+    every j in i..faults.size {
+      if faults[i].control == faults[j].control and faults[i].kind is :missing {
+        faults[j].kind is :missing
+      }
+    }
+  }
+}
+
 // Returns the faults in course order.
 pub fn find(controls: [Control], punches: [Control]) -> List<Fault> {
   claim result.is_empty() == visited_in_order(controls, punches)
   claim every fault in result { controls.get(fault.index) == fault.control }
   claim is_best_explanation(result.map(fault => Int(fault.index)), controls, punches)
+  claim have_right_kinds(result, controls, punches)
 
   proof nothing_struck_off(controls, 0)
-  if completes(controls, punches) { return [] }
+  if completes(controls, punches) {
+    prove every control: Control { controls.count_of(control) <= punches.count_of(control) } by {
+      every_visit_needs_a_punch(controls, punches, control)
+    }
+
+    return []
+  }
+
   skipped = uncredited(controls, punches)
+  prove every control: Control {
+    controls.count_of(control) - times_blamed(skipped, controls, control)
+      <= punches.count_of(control)
+  } by {
+    the_rest_are_punched(skipped, controls, punches, control)
+  }
 
   // A control is out of order if it has a punch that no other visit accounts for.
-  var spare = Map<Control, Int>()
-  for punch in punches { spare.increment(punch) }
-  for control in controls { spare.get_or_insert(control, 0) -= 1 }
-  for index in skipped { spare.increment(controls[index]) }
-
-  var faults = List<Fault>()
+  var spare = spare_punches(controls, punches, skipped), faults = List<Fault>()
   for done, index in skipped {
     invariant faults.map(fault => Int(fault.index)) == skipped[..done]
+    invariant every code: Control {
+      (spare.get(code) else 0)
+        == punches.count_of(code)
+          - controls.count_of(code)
+          + times_blamed(skipped, controls, code)
+          - times_blamed(skipped[..done], controls, code)
+    }
+
+    invariant every code: Control {
+      times_missing(faults, code) == max(-(spare.get(code) else 0), 0)
+    }
+
+    invariant every fault in faults {
+      fault.kind is :out_of_order or (spare.get(fault.control) else 0) < 0
+    }
+
+    invariant are_missing_last(faults)
 
     control = controls[index]
     edit left = spare.get_or_insert(control, 0)
@@ -74,6 +125,42 @@ pub fn find(controls: [Control], punches: [Control]) -> List<Fault> {
 
   prove faults.map(fault => Int(fault.index)) == skipped
   faults
+}
+
+// Counts each control's punches that aren't credited to a visit.
+fn spare_punches(controls: [Control], punches: [Control], skipped: [Size]) -> Map<Control, Int> {
+  claim every code: Control {
+    (result.get(code) else 0)
+      == punches.count_of(code) - controls.count_of(code) + times_blamed(skipped, controls, code)
+  }
+
+  var spare = Map<Control, Int>()
+  for at, punch in punches {
+    invariant every code: Control { (spare.get(code) else 0) == punches[..at].count_of(code) }
+
+    spare.increment(punch)
+  }
+
+  for at, control in controls {
+    invariant every code: Control {
+      (spare.get(code) else 0) == punches.count_of(code) - controls[..at].count_of(code)
+    }
+
+    spare.get_or_insert(control, 0) -= 1
+  }
+
+  for at, index in skipped {
+    invariant every code: Control {
+      (spare.get(code) else 0)
+        == punches.count_of(code)
+          - controls.count_of(code)
+          + times_blamed(skipped[..at], controls, code)
+    }
+
+    spare.increment(controls[index])
+  }
+
+  spare
 }
 
 // Returns the positions on the course that are outside a longest common subsequence. Given a choice

@@ -282,3 +282,41 @@ proof fn walk_is_best(controls: [Control], punches: [Control]) {
     if other.size == blamed.size { none_is_later(other, controls, punches, 0, 0, 0) }
   }
 }
+
+spec fn times_blamed(blamed: [Int], controls: [Control], control: Control) -> Int {
+  blamed.count(index => controls.get(index) == control)
+}
+
+proof fn count_struck_off(blamed: [Int], controls: [Control], control: Control, from: Int) {
+  require 0 <= from <= controls.size, are_rising(blamed, from, controls.size)
+  decreases controls.size - from
+  claim struck_off(controls, blamed, from).count_of(control)
+    == controls[from..].count_of(control) - times_blamed(blamed, controls, control)
+
+  if from < controls.size {
+    prove controls[from..] == [controls[from]] + controls[from + 1..]
+    if blamed.size > 0 and blamed[0] == from {
+      passed_blame_is_ignored(controls, blamed, from + 1)
+      count_struck_off(blamed[1..], controls, control, from + 1)
+      prove blamed == [from] + blamed[1..]
+    } else {
+      prove not blamed.has(from)
+      count_struck_off(blamed, controls, control, from + 1)
+    }
+  }
+}
+
+// Each visit that isn't blamed has a punch of its own.
+proof fn the_rest_are_punched(
+  blamed: [Int],
+  controls: [Control],
+  punches: [Control],
+  control: Control,
+) {
+  require explains(blamed, controls, punches)
+  claim controls.count_of(control) - times_blamed(blamed, controls, control)
+    <= punches.count_of(control)
+
+  count_struck_off(blamed, controls, control, 0)
+  every_visit_needs_a_punch(struck_off(controls, blamed, 0), punches, control)
+}
