@@ -27,7 +27,7 @@ pub spec fn is_plausible(penalty: Int, time: Seconds, time_limit: Seconds) -> Bo
 }
 
 // Nor is it ever smaller than that of somebody who was at least as fast.
-spec fn are_plausible(penalties: [Int], times: [Seconds], time_limit: Seconds) -> Bool {
+pub spec fn are_plausible(penalties: [Int], times: [Seconds], time_limit: Seconds) -> Bool {
   penalties.size == times.size
     and (every i in 0..times.size { is_plausible(penalties[i], times[i], time_limit) })
     and (every i in 0..times.size {
@@ -40,6 +40,22 @@ spec fn are_plausible(penalties: [Int], times: [Seconds], time_limit: Seconds) -
 // Returns a penalty for each of the times on one course.
 pub fn calculate(times: [Seconds], time_limit: Seconds) -> List<Penalty> {
   claim if succeeds { are_plausible(result, times, time_limit) }
+
+  // Go is asked once, about these times and this limit.
+  claim OldPenalties.calculate.calls.size == 1
+  claim before OldPenalties.calculate(asked, limit) { asked == times and limit == time_limit }
+
+  // Its answer is used as it is, unless it doesn't arrive or is implausible.
+  claim every OldPenalties.calculate returned reply {
+    if reply is :ok(answer) and are_plausible(answer, times, time_limit) {
+      succeeds and result == answer
+    } else {
+      fails
+    }
+  }
+
+  claim succeeds
+    == any OldPenalties.calculate returned :ok(answer) { are_plausible(answer, times, time_limit) }
 
   :ok(answer) = OldPenalties.calculate(times, time_limit) else fail Failure.no_answer
   checked(answer, times, time_limit)

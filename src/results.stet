@@ -1,14 +1,50 @@
 // Works out one course's results: who gets a place and which, and what the others did wrong.
 import ./event { Control, Course, Runner, Seconds }
 import ./faults { Fault }
-import ./penalties
+import ./old_penalties { OldPenalties }
+import ./penalties { are_plausible }
 import ./punches { completes, visited_in_order }
 import ./ranking { Finisher, Placing, is_ranked }
 
 pub data Unplaced { runner: Runner, faults: List<Fault> }
 pub data Results { placings: List<Placing>, unplaced: List<Unplaced> }
 
+// Those who get a place, in the file's order.
+spec fn qualifiers(course: Course) -> [Runner] {
+  course.runners.filter(runner => earns_place(runner, course.controls))
+}
+
+spec fn times_of(runners: [Runner]) -> [Seconds] { runners.map(runner => runner.time else 0) }
+
+// True if these are the runners, in any order, each with the penalty at their position in `answer`.
+spec fn are_charged(finishers: [Finisher], runners: [Runner], answer: [Int]) -> Bool {
+  answer.size == runners.size
+    and is_permutation(
+      finishers.map(finisher => (finisher.runner, Int(finisher.penalty))),
+      range_list(0, runners.size).map(i => (runners[i], answer[i])),
+    )
+}
+
 pub fn for_course(course: Course) -> Results {
+  // Go is asked once, about the times of those who get a place.
+  claim OldPenalties.calculate.calls.size == 1
+  claim before OldPenalties.calculate(times, time_limit) {
+    times == times_of(qualifiers(course)) and time_limit == course.time_limit
+  }
+
+  // There are results whenever Go gives a plausible answer, and only then.
+  claim succeeds
+    == any OldPenalties.calculate returned :ok(answer) {
+      are_plausible(answer, times_of(qualifiers(course)), course.time_limit)
+    }
+
+  // Each runner's penalty is the one that Go gave for them.
+  claim if succeeds {
+    any OldPenalties.calculate returned :ok(answer) {
+      are_charged(result.placings.map(placing => placing.finisher), qualifiers(course), answer)
+    }
+  }
+
   // Everyone appears once, with a place if they earned one and without if they didn't.
   claim if succeeds {
     is_permutation(

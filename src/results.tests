@@ -30,3 +30,19 @@ test "a rejected penalty leaves no results" {
   course = course_with([Runner { name: "Ann", time: 700, punches: [31, 32] }])
   expect for_course(course) fails :rejected(700, -60, :negative)
 }
+
+test "each runner gets Go's own penalty, on any plausible scale" {
+  OldPenalties.calculate.answer_next(:ok([599, 0, 7]))
+  placings = for_course(course_with([
+    Runner { name: "Ann", time: 700, punches: [31, 32] },
+    Runner { name: "Lost", time: 900, punches: [31] },
+    Runner { name: "Bo", time: 500, punches: [31, 32] },
+    Runner { name: "Cy", time: 601, punches: [31, 32] },
+  ])).placings
+
+  expect OldPenalties.calculate.calls[0].args.times == [700, 500, 601]
+  expect placings
+      .map(placing => "{placing.finisher.runner.name} {placing.finisher.total()}")
+      .join(", ")
+    == "Bo 500, Cy 608, Ann 1299"
+}
