@@ -14,7 +14,7 @@ pub type Kind = missing | out_of_order
 pub data Fault { index: Size, control: Control, kind: Kind }
 
 // The course from position `from` on, with the `blamed` positions struck off it.
-pub spec fn struck_off(controls: [Control], blamed: [Int], from: Int) -> [Control] {
+spec fn struck_off(controls: [Control], blamed: [Int], from: Int) -> [Control] {
   decreases controls.size - from
   claim result.size <= max(controls.size - from, 0) and every control in result { control >= 0 }
 
@@ -25,7 +25,7 @@ pub spec fn struck_off(controls: [Control], blamed: [Int], from: Int) -> [Contro
 
 // True if `blamed` lists positions on the course, in order, and the runner completed the rest of
 // it.
-pub spec fn explains(blamed: [Int], controls: [Control], punches: [Control]) -> Bool {
+spec fn explains(blamed: [Int], controls: [Control], punches: [Control]) -> Bool {
   are_rising(blamed, 0, controls.size)
     and visited_in_order(struck_off(controls, blamed, 0), punches)
 }
@@ -39,7 +39,7 @@ spec fn are_rising(positions: [Int], from: Int, to: Int) -> Bool {
 
 // No explanation is shorter. Among those that are as short, this one blames the latest controls on
 // the course, which are the ones that were taken too soon. Only one list can be all that.
-pub spec fn is_best_explanation(blamed: [Int], controls: [Control], punches: [Control]) -> Bool {
+spec fn is_best_explanation(blamed: [Int], controls: [Control], punches: [Control]) -> Bool {
   explains(blamed, controls, punches)
     and (every other: [Int] {
       if explains(other, controls, punches) {
@@ -51,7 +51,7 @@ pub spec fn is_best_explanation(blamed: [Int], controls: [Control], punches: [Co
 
 // A control is called missing once for each punch that it's short of, so never if it has enough.
 // Those are the last of its faults.
-pub spec fn have_right_kinds(faults: [Fault], controls: [Control], punches: [Control]) -> Bool {
+spec fn have_right_kinds(faults: [Fault], controls: [Control], punches: [Control]) -> Bool {
   (every control: Control {
     times_missing(faults, control) == max(controls.count_of(control) - punches.count_of(control), 0)
   }) and are_missing_last(faults)
@@ -71,12 +71,16 @@ spec fn are_missing_last(faults: [Fault]) -> Bool {
   }
 }
 
+pub spec fn are_right(faults: [Fault], controls: [Control], punches: [Control]) -> Bool {
+  (every fault in faults { controls.get(fault.index) == fault.control })
+    and is_best_explanation(faults.map(fault => Int(fault.index)), controls, punches)
+    and have_right_kinds(faults, controls, punches)
+}
+
 // Returns the faults in course order.
 pub fn find(controls: [Control], punches: [Control]) -> List<Fault> {
   claim result.is_empty() == visited_in_order(controls, punches)
-  claim every fault in result { controls.get(fault.index) == fault.control }
-  claim is_best_explanation(result.map(fault => Int(fault.index)), controls, punches)
-  claim have_right_kinds(result, controls, punches)
+  claim are_right(result, controls, punches)
 
   proof nothing_struck_off(controls, 0)
   if completes(controls, punches) {

@@ -23,6 +23,13 @@ pub spec fn is_ranked(placings: [Placing]) -> Bool {
 pub fn rank(finishers: [Finisher]) -> List<Placing> {
   claim is_permutation(result.map(placing => placing.finisher), finishers)
   claim is_ranked(result)
+  claim every j in 0..result.size {
+    every i in 0..j {
+      if result[i].finisher.total() == result[j].finisher.total() {
+        appears_before(finishers, result[i].finisher, result[j].finisher)
+      }
+    }
+  }
 
   sorted = finishers.sorted_by(finisher => finisher.total())
   sorted.map(finisher => Placing {

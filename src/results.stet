@@ -78,6 +78,25 @@ pub fn for_course(course: Course) -> Results {
     }
   }
 
+  // Their faults are the right ones for their own punches.
+  claim if succeeds {
+    every entry in result.unplaced {
+      faults.are_right(entry.faults, course.controls, entry.runner.punches)
+    }
+  }
+
+  // Those who tie are in the file's order.
+  claim if succeeds {
+    every j in 0..result.placings.size {
+      every i in 0..j {
+        (a, b) = (result.placings[i], result.placings[j])
+        if a.place == b.place {
+          appears_before(qualifiers(course), a.finisher.runner, b.finisher.runner)
+        }
+      }
+    }
+  }
+
   qualified = course.runners.filter(runner => earns_place(runner, course.controls))
   others = course.runners.filter(runner => not earns_place(runner, course.controls))
   finishers = with_penalties(qualified, course.time_limit)
