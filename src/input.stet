@@ -50,32 +50,46 @@ pub fn read_runners(text: Str, take courses: List<Course>) -> List<Course> {
 
 type Row { line: Int, cells: Map<Text, Text> }
 
-// Returns these columns of each row, trimmed. Rows with nothing in them are left out.
+// Returns these columns of each row below the header, trimmed.
 fn rows(text: Str, columns: [Str]) -> List<Row> {
+  var reader = csv.reader(text, ',')
+  headings = if next_filled_row(edit reader) {
+    reader.row.map(cell => unicode.name_key(cell))
+  } else {
+    List<Text>()
+  }
+
+  positions = columns.map(column => position_of(column, headings, reader.line))
+
   var found = List<Row>()
-  {
-    var reader = csv.named_reader(text, ',')
-    reader.rename_columns(name => unicode.name_key(name))
-    for column in columns {
-      if not reader.names.has(column) {
-        fail Mistake { line: 1, message: "there's no {column} column" }
-      }
-    }
-
-    while reader.next() {
-      if reader.row.all(cell => cell.is_blank()) { continue }
-      var cells = Map<Text, Text>()
-      for column in columns {
-        cells[column] = unicode.trim(reader.get(column) else panic("the header has this column"))
-      }
-
-      found.push(Row { line: reader.line, cells })
-    }
-  } catch csv.ParseError(e) {
-    fail Mistake { line: e.line, message: "{e.kind.message()}" }
+  while next_filled_row(edit reader) {
+    if reader.row.size != headings.size { fail csv_mistake(reader.line, :wrong_cell_count) }
+    var cells = Map<Text, Text>()
+    for at, column in columns { cells[column] = unicode.trim(reader.row[positions[at]]) }
+    found.push(Row { line: reader.line, cells })
   }
 
   found
+}
+
+// Moves to the next row that has something in it, or returns false if there's none.
+fn next_filled_row(edit reader: csv.Reader) -> Bool {
+  loop {
+    has_row = reader.next() catch e { fail csv_mistake(e.line, e.kind) }
+    if not has_row { return false }
+    if not reader.row.all(cell => cell.is_blank()) { return true }
+  }
+}
+
+// Columns that aren't read may share a heading, which `csv.named_reader` would refuse.
+fn position_of(column: Str, headings: [Text], line: Int) -> Int {
+  if headings.count(heading => heading == column) > 1 { fail csv_mistake(line, :duplicate_column) }
+  headings.find_where(heading => heading == column)
+    else fail Mistake { line, message: "there's no {column} column" }
+}
+
+fn csv_mistake(line: Int, kind: csv.ErrorKind) -> Mistake {
+  Mistake { line, message: "{kind.message()}" }
 }
 
 fn Row.mistake(self, message: Str) -> Mistake { Mistake { line: @line, message } }

@@ -26,6 +26,36 @@ test "a spreadsheet's habits are accepted" {
   expect runners_from("Ann, LONG ,,,")[0].runners.size == 1
 }
 
+test "an empty row is ignored, wherever it is and however many cells it has" {
+  var lines: List<Text> = ["course,limit,controls", "A,1:00:00,31", "B,1:00:00,32"]
+  expected = read_courses(lines.join("\n"))
+  lines.insert(each(0..=3), each("", "  ", ",", ",,", " , ,,,", "\u{a0},,"))
+  expect read_courses(lines.join("\n")) == expected
+}
+
+test "other columns may share a heading, but one that's read may not" {
+  expect read_courses("note,course,limit,controls,Note,note\nx,A,1:00:00,31,y,z")
+    == courses_from("A,1:00:00,31")
+  expect read_courses("course,limit,controls,Limit\nA,1:00:00,31,2:00:00") fails Mistake {
+    line: 1,
+    message: "two columns have the same name",
+  }
+}
+
+test "a mistake in the header is reported with the header's line" {
+  expect read_courses("\n\ncourse,controls") fails Mistake {
+    line: 3,
+    message: "there's no limit column",
+  }
+}
+
+test "a row with too few cells is a mistake" {
+  expect runners_from("Ann,Long,10:00:00,10:30:00") fails Mistake {
+    line: 2,
+    message: "a row has a different number of cells than the header",
+  }
+}
+
 test "a run may go past midnight" {
   expect runners_from("Ann,Long,23:50:00,24:10:00,")[0].runners[0].time == 1200
 }
