@@ -1,5 +1,8 @@
 // These tests run the real main on a simulated machine.
+import random { Rng }
 import server/scenarios { CommandResult, run_command, start_command }
+import ./made_up { courses_csv, made_up_event, runners_csv }
+import ./model { expected_sheet }
 import ./old_penalties { OldPenalties }
 
 const courses_file = "course,limit,controls\nLong,1:00:00,31 32\nShort,0:30:00,33\n"
@@ -72,4 +75,56 @@ test "lost output is reported" with scenarios {
     process.close_output()
     expect process.wait_for_exit(1m) == 4
   })
+}
+
+// Writes the event's two files, and compares all that the program prints with the model's sheet.
+fn check_event(courses: [Course], edit rng: Rng) {
+  courses_text = courses_csv(courses, edit rng)
+  runners_text = runners_csv(courses, edit rng)
+  files: List<(Str, [u8])> = [("courses", courses_text.bytes), ("runners", runners_text.bytes)]
+  stdout = expected_sheet(courses)
+  scenarios.run(main, autostart: false, files: files, () => {
+    expect run_command("courses runners") == CommandResult { stdout }
+  })
+}
+
+test "a made-up event goes from its two files to the right sheet" with scenarios {
+  var rng = random.new(each(0..200))
+  courses = made_up_event(edit rng)
+  check_event(courses, edit rng)
+}
+
+// This reaches the ends of the ranges of times and codes. Only what input.stet refuses is mended: a
+// name that's empty or used twice, a course with no controls, and a run that took no time.
+test "so does an event with any times and codes at all" (drawn: List<Course>, seed: Int)
+    with scenarios {
+  var courses = copy drawn, rng = random.new(seed)
+  for at, edit course in courses {
+    course.name = "Course {at}"
+    if course.controls.is_empty() { course.controls.push(0) }
+    for number, edit runner in course.runners {
+      runner.name = "Runner {number}"
+      if runner.time == 0 { runner.time = 1 }
+
+      // Drawn punches would seldom complete a course.
+      if rng.chance(0.5) { runner.punches.extend(course.controls) }
+    }
+  }
+
+  check_event(courses, edit rng)
+}
+
+test "the made-up events' sheets have plenty of every kind of line" {
+  var sheets = ""
+  for seed in 0..50 {
+    var rng = random.new(seed)
+    sheets += expected_sheet(made_up_event(edit rng))
+  }
+
+  for part in [
+    "\n   =", "  +0:", "mispunched", "did not finish", "every control", "missing", "out of order",
+    "(21st)", "\n\n\n",
+  ] {
+    expect sheets.count(part) >= 10
+  }
 }

@@ -1,44 +1,7 @@
 // Compares the new ranking with the real Go module's, on made-up events.
-import random { Rng }
-import ./event { Control, Runner }
+import random
+import ./made_up { any_control, made_up_runner }
 import ./results { Results }
-
-// With so few codes, most courses repeat a control, and a wrong punch is often on the course.
-fn any_control(edit rng: Rng) -> Control { 31 + rng.below(6) }
-
-type Blunder = skips | strays | wrong_flag | swaps | punches_twice | runs_backward | gives_up
-
-fn commit(blunder: Blunder, edit punches: List<Control>, edit rng: Rng) {
-  if punches.is_empty() { return }
-  at = rng.below(punches.size)
-  match blunder {
-    :skips => _ = punches.remove(at)
-    :strays => punches.insert(rng.below(punches.size + 1), any_control(edit rng))
-    :wrong_flag => punches[at] = any_control(edit rng)
-    :swaps => punches.swap(at, rng.below(punches.size))
-    :punches_twice => punches.insert(at, punches[at])
-    :runs_backward => punches[at..].reverse()
-    :gives_up => punches.truncate(at)
-  }
-}
-
-// These make many ties, and fall on each side of the limit and of a started minute.
-const overruns = [-600, -599, -1, 0, 1, 59, 60, 61, 120, 121, 900]
-
-fn made_up_runner(name: Str, course: Course, edit rng: Rng) -> Runner {
-  var punches = copy course.controls
-  for _ in 0..rng.below(4) {
-    commit(Blunder.all[rng.below(Blunder.all.size)], edit punches, edit rng)
-  }
-
-  // Some notice, and go round again from partway.
-  if rng.chance(0.2) {
-    punches.extend(course.controls[rng.below(course.controls.size)..])
-  }
-
-  time = course.time_limit + overruns[rng.below(overruns.size)]
-  Runner { name, time: if rng.chance(0.1) { none } else { time }, punches }
-}
 
 fn made_up_course(seed: Int) -> Course {
   var rng = random.new(seed)

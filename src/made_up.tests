@@ -1,0 +1,144 @@
+// Makes up events with plenty of lost and confused runners, and writes them as the two files.
+import random { Rng }
+import ./event { Control, Course, Runner, max_seconds }
+
+// With so few codes, most courses repeat a control, and a wrong punch is often on the course.
+pub fn any_control(edit rng: Rng) -> Control { 31 + rng.below(6) }
+
+type Blunder = skips | strays | wrong_flag | swaps | punches_twice | runs_backward | gives_up
+
+fn commit(blunder: Blunder, edit punches: List<Control>, edit rng: Rng) {
+  if punches.is_empty() { return }
+  at = rng.below(punches.size)
+  match blunder {
+    :skips => _ = punches.remove(at)
+    :strays => punches.insert(rng.below(punches.size + 1), any_control(edit rng))
+    :wrong_flag => punches[at] = any_control(edit rng)
+    :swaps => punches.swap(at, rng.below(punches.size))
+    :punches_twice => punches.insert(at, punches[at])
+    :runs_backward => punches[at..].reverse()
+    :gives_up => punches.truncate(at)
+  }
+}
+
+// These make many ties, and fall on each side of the limit and of a started minute.
+const overruns = [-600, -599, -1, 0, 1, 59, 60, 61, 120, 121, 900]
+
+pub fn made_up_runner(name: Str, course: Course, edit rng: Rng) -> Runner {
+  var punches = copy course.controls
+  for _ in 0..rng.below(4) {
+    commit(Blunder.all[rng.below(Blunder.all.size)], edit punches, edit rng)
+  }
+
+  // Some notice, and go round again from partway.
+  if rng.chance(0.2) {
+    punches.extend(course.controls[rng.below(course.controls.size)..])
+  }
+
+  time = course.time_limit + overruns[rng.below(overruns.size)]
+  Runner { name, time: if rng.chance(0.1) { none } else { time }, punches }
+}
+
+// These need quoting, aren't ASCII, or look like another part of the sheet.
+const names: List<Text> = ["Ann Berg", "Lee, Bo", "Cy \"Fox\" Wu", "Åsa Novák", "=2", "Not placed"]
+
+// Has up to three courses of up to 30 controls. Runners on different courses often share a name.
+pub fn made_up_event(edit rng: Rng) -> List<Course> {
+  var courses = List<Course>()
+  for name in ["Long", "Short, easy", "Öppen"].first_items(rng.between(1, 3)) {
+    var course = Course {
+      name: name,
+      time_limit: rng.between(601, 7200),
+      controls: [],
+      runners: [],
+    }
+
+    codes = if rng.chance(0.5) { 6 } else { 200 }
+    for _ in 0..rng.between(1, 30) { course.controls.push(31 + rng.below(codes)) }
+    for number in 0..rng.below(20) {
+      var runner = made_up_runner("{names[rng.below(names.size)]} {number}", course, edit rng)
+      if rng.chance(0.05) { runner.punches.clear() }
+      course.runners.push(runner)
+    }
+
+    courses.push(course)
+  }
+
+  courses
+}
+
+pub fn courses_csv(courses: [Course], edit rng: Rng) -> Text {
+  var rows = List<List<Text>>()
+  for course in courses {
+    rows.push([course.name, clock(course.time_limit, edit rng), codes_of(course.controls), "80 m"])
+  }
+
+  untidy_csv(["course", "limit", "controls", "climb"], rows, edit rng)
+}
+
+// The courses are mixed together, but each one's runners stay in order.
+pub fn runners_csv(courses: [Course], edit rng: Rng) -> Text {
+  var turns = List<Int>()
+  for at, course in courses { turns.grow_by(course.runners.size, at) }
+  rng.shuffle(edit turns)
+
+  var rows = List<List<Text>>()
+  for turn, at in turns {
+    runner = courses[at].runners[turns[..turn].count(earlier => earlier == at)]
+    start = rng.between(0, max_seconds - (runner.time else 0))
+    has_start = runner.time is not none or rng.chance(0.5)
+    rows.push([
+      runner.name,
+      in_any_case(courses[at].name, edit rng),
+      if has_start { clock(start, edit rng) } else { "" },
+      if runner.time is some(time) { clock(start + time, edit rng) } else { "" },
+      codes_of(runner.punches),
+      "OK Ravinen,\nLund",
+    ])
+  }
+
+  untidy_csv(["runner", "course", "start", "finish", "punches", "club"], rows, edit rng)
+}
+
+fn codes_of(controls: [Control]) -> Text { controls.map(control => "{control}").join(" ") }
+
+fn clock(seconds: Int, edit rng: Rng) -> Text {
+  hours = (seconds / 3600).zero_pad(rng.between(1, 2))
+  "{hours}:{(seconds % 3600 / 60).zero_pad(2)}:{(seconds % 60).zero_pad(2)}"
+}
+
+fn in_any_case(name: Str, edit rng: Rng) -> Text {
+  if rng.chance(0.3) { name.upper_ascii() } else { name }
+}
+
+// Takes each liberty that NOTES.md allows, at random.
+fn untidy_csv(headings: [Str], rows: [List<Text>], edit rng: Rng) -> Text {
+  var order = List.filled_by(headings.size, column => column)
+  rng.shuffle(edit order)
+  var header = List<Text>()
+  for heading in headings { header.push(in_any_case(heading, edit rng)) }
+
+  line_end = if rng.chance(0.5) { "\n" } else { "\r\n" }
+  var text: Text = if rng.chance(0.2) { "\u{feff}" } else { "" }
+  var lines = List<Text>()
+  for at in 0..=rows.size {
+    if rng.chance(0.1) { lines.push(" ,".repeat(rng.below(8))) }
+    row = if at == 0 { header } else { rows[at - 1] }
+    var cells = List<Text>()
+    for column in order { cells.push(untidy_cell(row[column], edit rng)) }
+    lines.push(cells.join(","))
+  }
+
+  text += lines.join(line_end)
+  if rng.chance(0.5) { text += line_end }
+  text
+}
+
+fn untidy_cell(contents: Str, edit rng: Rng) -> Text {
+  cell: Text = if rng.chance(0.1) { " {contents}  " } else { contents }
+  if cell.has(',') or cell.has('"') or rng.chance(0.1) {
+    "\"{cell.replace("\"", "\"\"")}\""
+  } else {
+    cell
+  }
+}
