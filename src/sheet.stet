@@ -3,11 +3,13 @@ import printf { replace_control_chars }
 import unicode
 import ./event { Course }
 import ./faults { Kind }
-import ./ranking { Placing }
+import ./ranking { Placing, is_ranked }
 import ./results { Results, Unplaced }
 import ./times
 
 pub fn format(course: Course, results: Results) -> Text {
+  proved require is_ranked(results.placings)
+
   name = replace_control_chars(course.name)
   controls = course.controls.size.with_noun("control", "controls")
   var text = "{name}: {controls}, time limit {times.format(course.time_limit)}\n\n"
@@ -23,11 +25,12 @@ pub fn format(course: Course, results: Results) -> Text {
 }
 
 fn ranking_table(placings: [Placing]) -> Text {
+  proved require is_ranked(placings)
+
   var rows: List<List<Text>> = [["Place", "Runner", "Time", "Penalty", "Total"]]
   for at, Placing { place, finisher } in placings {
-    is_tied = placings.get(at - 1)?.place == place or placings.get(at + 1)?.place == place
     rows.push([
-      if is_tied { "={place}" } else { "{place}" },
+      if is_tied(placings, at) { "={place}" } else { "{place}" },
       finisher.runner.name,
       times.format(finisher.time),
       if finisher.penalty > 0 { "+{times.format(finisher.penalty)}" } else { "" },
@@ -36,6 +39,16 @@ fn ranking_table(placings: [Placing]) -> Text {
   }
 
   unicode.format_table(rows, [:right, :left, :right, :right, :right])
+}
+
+fn is_tied(placings: [Placing], at: Size) -> Bool {
+  require at < placings.size
+  proved require is_ranked(placings)
+  claim result
+    == any other in 0..placings.size { other != at and placings[other].place == placings[at].place }
+
+  place = placings[at].place
+  placings.get(at - 1)?.place == place or placings.get(at + 1)?.place == place
 }
 
 table label(kind: Kind) -> Str {
