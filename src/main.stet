@@ -6,10 +6,16 @@ import io
 import system
 import ./event { Course }
 import ./input
+import ./old_penalties { OldPenalties }
+import ./old_ranking { OldRanking }
 import ./penalties
 import ./results
 import ./sheet
 import ./times
+
+// Go's penalties can only be had through their check, and its ranking is only for the tests.
+claim never uses OldPenalties except [penalties.calculate]
+claim never uses OldRanking
 
 // Checks an orienteering event's punches, and prints the results.
 data Options {
@@ -55,6 +61,18 @@ fn course_sheet(course: Course) -> Text {
 }
 
 fn run(options: Options) {
+  // After a mistake in a file, or a penalty that's rejected or late, no sheet is printed.
+  claim before io.write_stdout(_) {
+    input.read_courses never failed
+      and input.read_runners never failed
+      and penalties.calculate never failed
+  }
+
+  // Nor is Go asked again once printing has begun.
+  claim before penalties.calculate(_, _) { io.write_stdout never called }
+  claim never uses Stdout except [io.write_stdout]
+  claim never uses Console except [io.write_stdout]
+
   empty_courses = read_file(options.courses, text => input.read_courses(text))
   courses = read_file(options.runners, text => input.read_runners(text, empty_courses))
 
