@@ -25,9 +25,40 @@ pub fn read_courses(text: Str) -> List<Course> {
 
 // Returns the courses with each runner added to theirs.
 pub fn read_runners(text: Str, take courses: List<Course>) -> List<Course> {
+  add_runners(rows(text, ["runner", "course", "start", "finish", "punches"]), courses)
+}
+
+fn add_runners(entries: [Row], take courses: List<Course>) -> List<Course> {
+  // Each row's runner is on the course that it names, and nobody else is added.
+  claim if succeeds {
+    every row in entries {
+      if row.runner() returns runner { is_entered(runner, row.cell("course"), result) }
+    }
+  }
+
+  claim if succeeds {
+    runner_count(result) == runner_count(old courses) + entries.size
+  }
+
   var positions = Map<Text, Int>(), entered = Set<(Int, Text)>()
-  for at, course in courses { positions[unicode.name_key(course.name)] = at }
-  for row in rows(text, ["runner", "course", "start", "finish", "punches"]) {
+  for at, course in courses {
+    invariant every key, position in positions {
+      0 <= position < courses.size and key == unicode.name_key(courses[position].name)
+    }
+
+    positions[unicode.name_key(course.name)] = at
+  }
+
+  for done, row in entries {
+    invariant every key, position in positions {
+      0 <= position < courses.size and key == unicode.name_key(courses[position].name)
+    }
+
+    invariant runner_count(courses) == runner_count(old courses) + done
+    invariant every earlier in entries[..done] {
+      if earlier.runner() returns runner { is_entered(runner, earlier.cell("course"), courses) }
+    }
+
     name = row.name("runner")
     course = row.name("course")
     at = positions.get(unicode.name_key(course))
@@ -38,15 +69,26 @@ pub fn read_runners(text: Str, take courses: List<Course>) -> List<Course> {
       fail row.mistake("{name} is on {course} twice; if they're two people, tell their names apart")
     }
 
-    courses[at].runners.push(Runner {
-      name,
-      time: row.running_time(),
-      punches: row.controls("punches"),
-    })
+    spec before = courses
+    courses[at].runners.push(row.runner())
+    prove every i in 0..courses.size {
+      courses[i].name == before[i].name
+        and every runner in before[i].runners { courses[i].runners.has(runner) }
+    }
+
+    prove if row.runner() returns runner { courses[at].runners.has(runner) }
   }
 
   courses
 }
+
+spec fn is_entered(runner: Runner, course_name: Str, courses: [Course]) -> Bool {
+  any course in courses {
+    unicode.name_key(course.name) == unicode.name_key(course_name) and course.runners.has(runner)
+  }
+}
+
+spec fn runner_count(courses: [Course]) -> Int { courses.sum(course => course.runners.size) }
 
 type Row { line: Int, cells: Map<Text, Text> }
 
@@ -111,6 +153,10 @@ fn Row.controls(self, column: Str) -> List<Control> {
   @cell(column).words().map(word => {
     word.parse_digits(10) else fail @mistake("\"{word}\" isn't a control's number")
   })
+}
+
+fn Row.runner(self) -> Runner {
+  Runner { name: @name("runner"), time: @running_time(), punches: @controls("punches") }
 }
 
 fn Row.running_time(self) -> Seconds? {
