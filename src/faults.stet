@@ -191,9 +191,10 @@ fn uncredited(controls: [Control], punches: [Control]) -> List<Size> {
     }
   }
 
+  // The loop is `walk`, about which the lemmas are proved.
+  prove skipped == walk(controls, punches, 0, 0)
   proof walk_is_best(controls, punches)
   proof nothing_struck_off(controls, 0)
-  prove skipped == walk(controls, punches, 0, 0)
   skipped
 }
 
@@ -206,7 +207,6 @@ fn most_in_order(controls: [Control], punches: [Control]) -> List<List<u32>> {
     invariant is_table(best, controls, punches, index)
 
     for at, punch in reverse punches {
-      invariant is_table(best, controls, punches, index + 1)
       invariant every done in at..=punches.size {
         best[index][done] == most(controls, punches, index, done)
       }

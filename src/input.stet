@@ -41,13 +41,7 @@ fn add_runners(entries: [Row], take courses: List<Course>) -> List<Course> {
   }
 
   var positions = Map<Text, Int>(), entered = Set<(Int, Text)>()
-  for at, course in courses {
-    invariant every key, position in positions {
-      0 <= position < courses.size and key == unicode.name_key(courses[position].name)
-    }
-
-    positions[unicode.name_key(course.name)] = at
-  }
+  for at, course in courses { positions[unicode.name_key(course.name)] = at }
 
   for done, row in entries {
     invariant every key, position in positions {

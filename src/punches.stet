@@ -83,6 +83,7 @@ proof fn count_visits(visits: [Int], controls: [Control], punches: [Control], co
   }
 }
 
+// The first punch can always be passed over.
 pub proof fn earlier_punch_is_harmless(controls: [Control], punches: [Control]) {
   require punches.size > 0
   claim if visited_in_order(controls, punches[1..]) { visited_in_order(controls, punches) }
@@ -105,9 +106,7 @@ pub proof fn first_punch_decides(controls: [Control], punches: [Control]) {
       visited_in_order(controls[if punches[0] == controls[0] { 1 } else { 0 }..], punches[1..])
     }
 
-  if controls.size == 0 {
-    prove are_visits([], controls, punches)
-  } else if punches.size > 0 {
+  if controls.size > 0 and punches.size > 0 {
     done = if punches[0] == controls[0] { 1 } else { 0 }
     prove every visits: [Int] {
       if are_visits(visits, controls, punches) {

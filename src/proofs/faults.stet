@@ -111,9 +111,7 @@ proof fn fits_sooner(blamed: [Int], controls: [Control], punches: [Control], ind
   }
 
   fits_is_visited(blamed, controls, punches, index, at)
-  fits_is_visited(blamed, controls, punches, index, at + 1)
   earlier_punch_is_harmless(struck_off(controls, blamed, index), punches[at..])
-  prove punches[at..][1..] == punches[at + 1..]
 }
 
 proof fn walk_fits(controls: [Control], punches: [Control], index: Int, at: Int) {
@@ -132,7 +130,6 @@ proof fn walk_fits(controls: [Control], punches: [Control], index: Int, at: Int)
       fits_sooner(walk(controls, punches, index, at + 1), controls, punches, index, at)
     } else {
       walk_fits(controls, punches, index + 1, at)
-      prove walk(controls, punches, index, at)[1..] == walk(controls, punches, index + 1, at)
     }
   }
 }
@@ -186,7 +183,6 @@ proof fn none_is_later(
 
   walk_is_short(controls, punches, index, at)
   if index < controls.size {
-    most_steps_down(controls, punches, index, at)
     most_steps_down(controls, punches, index, other_at)
     is_credited = at < punches.size and punches[at] == controls[index]
     next = if is_credited { at + 1 } else { at }
@@ -197,10 +193,7 @@ proof fn none_is_later(
     } else if other.size > 0 and other[0] == index {
       none_is_shorter(other[1..], controls, punches, index + 1, other_at)
       none_is_later(other[1..], controls, punches, index + 1, next, other_at)
-      prove is_no_later(other[1..], walk(controls, punches, index, at))
-      prove every i in 1..other.size { other[i] == other[1..][i - 1] }
     } else if punches[other_at] != controls[index] {
-      none_is_shorter(other, controls, punches, index, other_at + 1)
       none_is_later(other, controls, punches, index, at, other_at + 1)
     } else {
       if other_at < at {
@@ -226,11 +219,7 @@ proof fn passed_blame_is_ignored(controls: [Control], blamed: [Int], from: Int) 
   decreases controls.size - from
   claim struck_off(controls, blamed, from) == struck_off(controls, blamed[1..], from)
 
-  if from < controls.size {
-    passed_blame_is_ignored(controls, blamed, from + 1)
-    prove blamed == [blamed[0]] + blamed[1..]
-    prove blamed.has(from) == blamed[1..].has(from)
-  }
+  if from < controls.size { passed_blame_is_ignored(controls, blamed, from + 1) }
 }
 
 proof fn fits_is_visited(
@@ -250,16 +239,10 @@ proof fn fits_is_visited(
   first_punch_decides(left, punches[at..])
   if index < controls.size {
     if blamed.size > 0 and blamed[0] == index {
-      passed_blame_is_ignored(controls, blamed, index + 1)
       fits_is_visited(blamed[1..], controls, punches, index + 1, at)
-    } else {
-      prove not blamed.has(index)
-      prove left[1..] == struck_off(controls, blamed, index + 1)
-      if at < punches.size {
-        prove punches[at..][1..] == punches[at + 1..]
-        fits_is_visited(blamed, controls, punches, index + 1, at + 1)
-        fits_is_visited(blamed, controls, punches, index, at + 1)
-      }
+    } else if at < punches.size {
+      fits_is_visited(blamed, controls, punches, index + 1, at + 1)
+      fits_is_visited(blamed, controls, punches, index, at + 1)
     }
   }
 }
@@ -271,12 +254,12 @@ proof fn walk_is_best(controls: [Control], punches: [Control]) {
   walk_is_short(controls, punches, 0, 0)
   walk_fits(controls, punches, 0, 0)
   fits_is_visited(blamed, controls, punches, 0, 0)
-  prove punches[0..] == punches
   prove every other: [Int] {
     if explains(other, controls, punches) {
       blamed.size <= other.size and (blamed.size < other.size or is_no_later(other, blamed))
     }
   } by {
+    // This carries `other` over to the form that the two inductions use.
     fits_is_visited(other, controls, punches, 0, 0)
     none_is_shorter(other, controls, punches, 0, 0)
     if other.size == blamed.size { none_is_later(other, controls, punches, 0, 0, 0) }
@@ -294,13 +277,10 @@ proof fn count_struck_off(blamed: [Int], controls: [Control], control: Control, 
     == controls[from..].count_of(control) - times_blamed(blamed, controls, control)
 
   if from < controls.size {
-    prove controls[from..] == [controls[from]] + controls[from + 1..]
     if blamed.size > 0 and blamed[0] == from {
       passed_blame_is_ignored(controls, blamed, from + 1)
       count_struck_off(blamed[1..], controls, control, from + 1)
-      prove blamed == [from] + blamed[1..]
     } else {
-      prove not blamed.has(from)
       count_struck_off(blamed, controls, control, from + 1)
     }
   }
