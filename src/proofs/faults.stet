@@ -239,8 +239,14 @@ proof fn fits_is_visited(
   first_punch_decides(left, punches[at..])
   if index < controls.size {
     if blamed.size > 0 and blamed[0] == index {
+      // A blamed control drops out of both the course and the list.
+      passed_blame_is_ignored(controls, blamed, index + 1)
       fits_is_visited(blamed[1..], controls, punches, index + 1, at)
     } else if at < punches.size {
+      // Any other control is the first one left, so the next punch decides.
+      prove not blamed.has(index)
+        and left[1..] == struck_off(controls, blamed, index + 1)
+        and punches[at..][1..] == punches[at + 1..]
       fits_is_visited(blamed, controls, punches, index + 1, at + 1)
       fits_is_visited(blamed, controls, punches, index, at + 1)
     }
