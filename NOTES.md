@@ -22,13 +22,16 @@
 7. The places are the ones that the club's old program gives, ties included.
 
 ## Other rules
-- A control is missing if it has fewer punches than the course has visits to it. Any other fault is
-  out of order.
-- When either of two controls could be blamed, as after a swap, it's the one that was taken too soon.
+- A control is missing once for each punch that it's short of the course's visits to it. Any other
+  fault is out of order. If one control has both kinds, the missing visits are the later ones.
+- When there's a choice of controls to blame, it's those that are latest on the course. After a swap,
+  that's the one that was taken too soon.
+- A runner with no punches at all is told "missing: every control", in place of a list.
 - A runner who didn't finish is told their faults too. The start may be empty if the finish is.
 - Runners who tie, and those without a place, are listed in the file's order. So are the courses.
 - Names and column headings are compared without case or outer spaces. Columns may be in any order,
-  other columns are ignored, and so are empty rows.
+  other columns are ignored, and so are rows with only spaces and commas, even above the header.
+- A column that's read may appear only once, and a row that isn't empty needs as many cells as the header.
 - A name may be on a course only once, so that a card that's read twice can't take two places. The
   same name may be on two courses.
 - A finish has to be after its start. Courses need different names, and at least one control each.

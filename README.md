@@ -49,20 +49,48 @@ be read, 3 if Go's penalties are rejected or don't arrive, and 4 if the sheet ca
 the Go code panics, so does the program, with 101 and no sheet.
 
 ## What's proved
-Whenever a course's results are worked out, and whatever Go answers:
+The proofs hold for courses and cards of any length, and whatever Go answers. They're about runs that
+end without a panic. None says that the program can't panic or run out of memory.
+
+From a course and its runners to their results:
+- There are results if Go gives a plausible answer in time, and otherwise there are none. Go is asked
+  once, with the course's limit and the times of those who get a place.
+- Each runner's penalty is the one that Go gave for them.
 - A runner gets a place if and only if they finished and visited every control in order. An extra
   punch never changes that for the worse, and one punch never counts for two visits.
 - Every runner on the course is in its results once, with a place or without.
-- Places go by time plus penalty. The faster of two runners is ahead, and equal times share a place.
+- The faster of two runners is ahead, and equal times share a place. A place is one more than the
+  number of runners ahead. Those who tie, and those without a place, keep the order they were given in.
 - Everyone who mispunched has at least one fault, and nobody else has any.
-- No penalty is negative, falls on a runner within the limit, or is more than five minutes for each
-  started minute over it. Go's answer is checked for this on every run. It's also rejected if a runner
-  gets less than somebody who was at least as fast, or if the count is wrong, and for nothing else.
+- The faults explain the punches: with those visits struck off the course, the runner completed it.
+  No shorter list does that, and of the lists that are as short, theirs blames the latest controls.
+- A control is called missing once for each punch that it's short of. Its other faults are out of
+  order, and come first.
+
+Around that:
+- Once the runners' file has been cut into rows and accepted, each row's runner is on the course that
+  it names, and nobody else is added. Cutting it into rows and reading each cell are only tested.
+- The test for a tie's `=` is true exactly when somebody else has the same place. Printing the mark
+  is only tested.
+- No sheet is printed after a mistake in a file, or after any course's penalties are rejected or late.
+- The program can't get Go's penalties except through their check, and never uses Go's ranking.
+
+## What's checked on every run
+Nothing is proved about the Go code, so its penalties are checked, and the check is proved. An answer
+is rejected if the count is wrong, or if a penalty is negative, falls on a runner within the limit, is
+more than five minutes for each started minute over it, or is less than that of somebody who was at
+least as fast. It's rejected for nothing else.
 
 ## What's only tested
+- The whole way from the two files to the printed sheet, which takes in reading the files, adding up
+  the totals, the layout, and that a good event does get its sheet. All of the output is compared with
+  a plain model's, on 200 made-up events with untidy files and up to 30 controls on a course, and on
+  generated ones.
 - Old and new rankings agree on places, ties, penalties and totals, on 1,000 made-up courses full of
-  lost and confused runners, and on generated ones.
-- The faults are the right ones, and as few as can be. This is tried on every small course and card.
-- The Go module itself, reading the files, and laying out the sheet.
+  lost and confused runners, and on generated ones. The model's ranking is the old one too.
+- That blaming the latest controls means blaming one that was taken too soon. This is tried for every
+  move of one control on a course of 30.
+- The Go module itself, that its own penalties pass the check, and the code that passes values to it.
+- Which mistakes in a file are refused, the messages, and the exit codes.
 - Size. 20,000 runners on one course take under a second. The time grows with the square of a
   course's finishers, and 100,000 runners took 18 seconds.
