@@ -56,6 +56,20 @@ test "a row with too few cells is a mistake" {
   }
 }
 
+test "two ditto marks can't join one runner's name to another's run" {
+  text = """
+    runner,club,course,start,finish,punches
+    Ann,OK Ravinen,Long,10:00:00,10:30:00,31 32 31
+    Cy,",Long,10:00:00,10:50:00,31
+    Di,",Long,10:00:00,10:20:00,31 32 31
+    """
+
+  expect read_runners(text, read_courses(two_courses)) fails Mistake {
+    line: 3,
+    message: `a quote (") here isn't closed until line 4, which joins rows together`,
+  }
+}
+
 test "a run may go past midnight" {
   expect runners_from("Ann,Long,23:50:00,24:10:00,")[0].runners[0].time == 1200
 }
