@@ -1,3 +1,5 @@
+import random { Rng }
+
 const two_courses = "course,limit,controls\nLong,1:00:00,31 32 31\nShort,0:30:00,33\n"
 
 fn courses_from(lines: Str) -> List<Course> { read_courses("course,limit,controls\n{lines}") }
@@ -68,6 +70,47 @@ test "two ditto marks can't join one runner's name to another's run" {
     line: 3,
     message: `a quote (") here isn't closed until line 4, which joins rows together`,
   }
+}
+
+// Shuffles the columns, and puts a quote before or after a few of the cells.
+fn with_stray_quotes(text: Str, edit rng: Rng) -> Text {
+  lines = text.lines().map(line => line.split(',').list())
+  var order = List.filled_by(lines[0].size, column => column)
+  rng.shuffle(edit order)
+
+  var damaged = ""
+  for cells in lines {
+    for at, column in order {
+      if rng.chance(0.06) { damaged += "\"" }
+      damaged += cells[column]
+      if rng.chance(0.06) { damaged += "\"" }
+      damaged += if at + 1 < order.size { "," } else { "\n" }
+    }
+  }
+
+  damaged
+}
+
+test "stray quotes never change the runners: the file is read as it was meant, or refused" {
+  var rng = random.new(each(0..5000))
+  text = """
+    runner,course,start,finish,punches,club
+    Ann,Long,10:00:00,10:30:00,31 32 31,OK Ravinen
+    Bo,Short,10:01:00,,33,
+    Cy,Long,10:02:00,10:50:00,31,
+    Di,Short,,,,IFK Lund
+    """
+
+  courses = read_courses(two_courses)
+  found = read_runners(with_stray_quotes(text, edit rng), courses) catch _ { return }
+  expect found == read_runners(text, courses)
+}
+
+test "nor do they change the courses" {
+  var rng = random.new(each(0..5000))
+  text = "course,limit,controls,climb\nLong,1:00:00,31 32,80 m\nShort,0:30:00,33,\nEasy,0:20:00,34,"
+  found = read_courses(with_stray_quotes(text, edit rng)) catch _ { return }
+  expect found == read_courses(text)
 }
 
 test "a run may go past midnight" {
