@@ -32,6 +32,8 @@
 - Names and column headings are compared without case or outer spaces. Columns may be in any order,
   other columns are ignored, and so are rows with only spaces and commas, even above the header.
 - A column that's read may appear only once, and a row that isn't empty needs as many cells as the header.
+- A quoted cell may have line breaks. But a row is refused if two of its lines each have enough commas
+  to be a whole row, since that's how rows look when stray quotes, such as ditto marks, have joined them.
 - A name may be on a course only once, so that a card that's read twice can't take two places. The
   same name may be on two courses.
 - A finish has to be after its start. Courses need different names, and at least one control each.

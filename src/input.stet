@@ -89,22 +89,24 @@ type Row { line: Int, cells: Map<Text, Text> }
 // Returns these columns of each row below the header, trimmed.
 fn rows(text: Str, columns: [Str]) -> List<Row> {
   var reader = csv.reader(text, ',')
-  headings = if next_filled_row(edit reader) {
-    reader.row.map(cell => unicode.name_key(cell))
-  } else {
-    List<Text>()
-  }
+  header = if next_filled_row(edit reader) { reader.row } else { List<Text>() }
+  header_line = reader.line
+  refuse_joined_rows(header, header_line, header.size)
+  headings = header.map(cell => unicode.name_key(cell))
+  positions = columns.map(column => position_of(column, headings, header_line))
 
-  positions = columns.map(column => position_of(column, headings, reader.line))
-
-  var found = List<Row>()
+  var found = List<Row>(), has_one_line_row = false
   while next_filled_row(edit reader) {
-    if reader.row.size != headings.size { fail csv_mistake(reader.line, :wrong_cell_count) }
+    refuse_joined_rows(reader.row, reader.line, header.size)
+    if reader.row.size != header.size { fail csv_mistake(reader.line, :wrong_cell_count) }
+    if not reader.row.any(cell => cell.has('\n')) { has_one_line_row = true }
     var cells = Map<Text, Text>()
     for at, column in columns { cells[column] = unicode.trim(reader.row[positions[at]]) }
     found.push(Row { line: reader.line, cells })
   }
 
+  // A row that's joined to the header can make it wider. Only a row on one line rules that out.
+  if not has_one_line_row { refuse_joined_rows(header, header_line, columns.size) }
   found
 }
 
@@ -114,6 +116,21 @@ fn next_filled_row(edit reader: csv.Reader) -> Bool {
     has_row = reader.next() catch e { fail csv_mistake(e.line, e.kind) }
     if not has_row { return false }
     if not reader.row.all(cell => cell.is_blank()) { return true }
+  }
+}
+
+// Two stray quotes, such as ditto marks, turn all that's between them into one cell, and the row
+// may still have the right number of cells. A cell may have line breaks of its own, so the sign of
+// this is that more than one of the row's lines has enough commas for a row of `width` cells.
+fn refuse_joined_rows(cells: [Text], first_line: Int, width: Int) {
+  row = cells.join(",")
+  lines = row.split('\n').list()
+  if lines.count(line => line.count(",") + 1 >= width) > 1 {
+    last_line = first_line + lines.size - 1
+    fail Mistake {
+      line: first_line,
+      message: "a quote (\") here isn't closed until line {last_line}, which joins rows together",
+    }
   }
 }
 

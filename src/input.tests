@@ -72,6 +72,27 @@ test "two ditto marks can't join one runner's name to another's run" {
   }
 }
 
+test "nor can they join a row to the header, even if the rest are joined to match" {
+  joined = "course,limit,controls,\"climb\nLong\",1:00:00,31,80 m\n"
+  rest = each("", "Short,0:30:00,33,\"\nEasy\",0:20:00,34,\n")
+  expect read_courses(joined + rest) fails Mistake {
+    line: 1,
+    message: `a quote (") here isn't closed until line 2, which joins rows together`,
+  }
+}
+
+test "a quoted note may have commas and line breaks, in the first column or the last" {
+  note = "\"Hilly, wet, steep\nand long, so bring water,\na whistle, and a map\""
+  expected = courses_from("A,1:00:00,31")
+  expect read_courses("course,limit,controls,note\nA,1:00:00,31,{note}") == expected
+  expect read_courses("note,course,limit,controls\n{note},A,1:00:00,31") == expected
+}
+
+test "a heading may have a line break too" {
+  expect read_courses("course,limit,controls,\"climb\n(m)\",map,scale\nA,1:00:00,31,80,Hill,10000")
+    == courses_from("A,1:00:00,31")
+}
+
 // Shuffles the columns, and puts a quote before or after a few of the cells.
 fn with_stray_quotes(text: Str, edit rng: Rng) -> Text {
   lines = text.lines().map(line => line.split(',').list())
