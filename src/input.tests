@@ -142,6 +142,18 @@ test "one runner may enter two courses" {
   expect runners_from("Ann,Long,,,\nAnn,Short,,,").all(course => course.runners.size == 1)
 }
 
+test "an invisible mark in a name doesn't let a card take two places" {
+  run = "Long,10:00:00,10:30:00,31 32 31"
+  expect runners_from("Ann Berg,{run}\nAnn Berg\u{200e},{run}") fails Mistake { line: 3, .. }
+}
+
+test "a name that can't be seen is no name" {
+  expect runners_from("\u{200b},Long,,,") fails Mistake {
+    line: 2,
+    message: "the runner has no name",
+  }
+}
+
 test "a mistake in the courses is reported with its line" {
   expect read_courses("") fails Mistake { line: 1, message: "there's no course column" }
   expect read_courses("course,controls") fails Mistake {
