@@ -1,4 +1,5 @@
 import random { Rng }
+import ./made_up { respelled }
 
 const two_courses = "course,limit,controls\nLong,1:00:00,31 32 31\nShort,0:30:00,33\n"
 
@@ -152,6 +153,26 @@ test "a name that can't be seen is no name" {
     line: 2,
     message: "the runner has no name",
   }
+}
+
+test "however a name is spelled, it can't be used twice, and it can't be empty" {
+  var rng = random.new(each(0..300))
+  name = each("Ann Berg", "Åsa af Ugglas", "דן לוי")
+  (first, second) = (respelled(name, edit rng), respelled(name, edit rng))
+  expect runners_from("{first},Long,,,\n{second},Long,,,") fails Mistake { line: 3, .. }
+  expect courses_from("{first},1:00:00,31\n{second},1:00:00,32") fails Mistake { line: 3, .. }
+
+  blank = respelled("", edit rng)
+  expect runners_from("{blank},Long,,,") fails Mistake { line: 2, .. }
+  expect courses_from("{blank},1:00:00,31") fails Mistake { line: 2, .. }
+}
+
+test "names that look different are different runners" {
+  var rng = random.new(each(0..100))
+  lines = ["Ann Berg", "AnnBerg", "Ann-Berg", "Ann Berg 2", "Änn Berg"].map(
+    name => "{respelled(name, edit rng)},Long,,,"
+  )
+  expect runners_from(lines.join("\n"))[0].runners.size == 5
 }
 
 test "a mistake in the courses is reported with its line" {

@@ -89,7 +89,7 @@ pub fn runners_csv(courses: [Course], edit rng: Rng) -> Text {
     has_start = runner.time is not none or rng.chance(0.5)
     rows.push([
       runner.name,
-      in_any_case(courses[at].name, edit rng),
+      in_any_spelling(courses[at].name, edit rng),
       if has_start { clock(start, edit rng) } else { "" },
       if runner.time is some(time) { clock(start + time, edit rng) } else { "" },
       codes_of(runner.punches),
@@ -107,8 +107,37 @@ fn clock(seconds: Int, edit rng: Rng) -> Text {
   "{hours}:{(seconds % 3600 / 60).zero_pad(2)}:{(seconds % 60).zero_pad(2)}"
 }
 
-fn in_any_case(name: Str, edit rng: Rng) -> Text {
-  if rng.chance(0.3) { name.upper_ascii() } else { name }
+// Direction marks, a byte-order mark, joiners, a soft hyphen, a variation selector and a filler.
+pub const invisible_marks = [
+  "\u{200e}",
+  "\u{200f}",
+  "\u{61c}",
+  "\u{202a}",
+  "\u{2069}",
+  "\u{feff}",
+  "\u{200b}",
+  "\u{200d}",
+  "\u{2060}",
+  "\u{ad}",
+  "\u{fe0f}",
+  "\u{3164}",
+]
+
+const spaces = [" ", "  ", "\t", "\u{a0}", "\u{202f}", "\u{3000}"]
+
+// Returns another way to write what a reader would take for the same name.
+pub fn respelled(name: Str, edit rng: Rng) -> Text {
+  var text = ""
+  for letter in " {name} ".chars {
+    if rng.chance(0.1) { text += invisible_marks[rng.below(invisible_marks.size)] }
+    if letter == ' ' { text += spaces[rng.below(spaces.size)] } else { text.push_char(letter) }
+  }
+
+  if rng.chance(0.3) { text.upper_ascii() } else { text }
+}
+
+fn in_any_spelling(name: Str, edit rng: Rng) -> Text {
+  if rng.chance(0.3) { respelled(name, edit rng) } else { name }
 }
 
 // Takes each liberty that NOTES.md allows, at random.
@@ -116,7 +145,7 @@ fn untidy_csv(headings: [Str], rows: [List<Text>], edit rng: Rng) -> Text {
   var order = List.filled_by(headings.size, column => column)
   rng.shuffle(edit order)
   var header = List<Text>()
-  for heading in headings { header.push(in_any_case(heading, edit rng)) }
+  for heading in headings { header.push(in_any_spelling(heading, edit rng)) }
 
   line_end = if rng.chance(0.5) { "\n" } else { "\r\n" }
   var text: Text = if rng.chance(0.2) { "\u{feff}" } else { "" }
