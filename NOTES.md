@@ -29,8 +29,10 @@
 - A runner with no punches at all is told "missing: every control", in place of a list.
 - A runner who didn't finish is told their faults too. The start may be empty if the finish is.
 - Runners who tie, and those without a place, are listed in the file's order. So are the courses.
-- Names and column headings are compared without case or outer spaces. Columns may be in any order,
-  other columns are ignored, and so are rows with only spaces and commas, even above the header.
+- Names and column headings are compared without case, outer spaces or invisible characters, and any
+  run of spaces inside one counts as a single space. A name needs something that can be seen.
+- Columns may be in any order. Other columns are ignored, and so are rows with only spaces and commas,
+  even above the header.
 - A column that's read may appear only once, and a row that isn't empty needs as many cells as the header.
 - A quoted cell may have line breaks. But a row is refused if two of its lines each have enough commas
   to be a whole row, since that's how rows look when stray quotes, such as ditto marks, have joined them.

@@ -2,18 +2,17 @@
 import csv
 import unicode
 import ./event { Control, Course, Runner, Seconds }
+import ./names
 import ./times
 
 pub data Mistake { line: Int, message: Text }
 
 // Returns the courses in the file's order, with no runners yet.
 pub fn read_courses(text: Str) -> List<Course> {
-  var courses = List<Course>(), names = Set<Text>()
+  var courses = List<Course>(), taken = Set<Text>()
   for row in rows(text, ["course", "limit", "controls"]) {
     name = row.name("course")
-    if not names.add(unicode.name_key(name)) {
-      fail row.mistake("there are two courses named {name}")
-    }
+    if not taken.add(names.key(name)) { fail row.mistake("there are two courses named {name}") }
 
     controls = row.controls("controls")
     if controls.is_empty() { fail row.mistake("{name} has no controls") }
@@ -41,11 +40,11 @@ fn add_runners(entries: [Row], take courses: List<Course>) -> List<Course> {
   }
 
   var positions = Map<Text, Int>(), entered = Set<(Int, Text)>()
-  for at, course in courses { positions[unicode.name_key(course.name)] = at }
+  for at, course in courses { positions[names.key(course.name)] = at }
 
   for done, row in entries {
     invariant every key, position in positions {
-      0 <= position < courses.size and key == unicode.name_key(courses[position].name)
+      0 <= position < courses.size and key == names.key(courses[position].name)
     }
 
     invariant runner_count(courses) == runner_count(old courses) + done
@@ -55,11 +54,10 @@ fn add_runners(entries: [Row], take courses: List<Course>) -> List<Course> {
 
     name = row.name("runner")
     course = row.name("course")
-    at = positions.get(unicode.name_key(course))
-      else fail row.mistake("there's no course named {course}")
+    at = positions.get(names.key(course)) else fail row.mistake("there's no course named {course}")
 
     // A card that was read twice would take two places, and push everyone behind it down.
-    if not entered.add((at, unicode.name_key(name))) {
+    if not entered.add((at, names.key(name))) {
       fail row.mistake("{name} is on {course} twice; if they're two people, tell their names apart")
     }
 
@@ -78,7 +76,7 @@ fn add_runners(entries: [Row], take courses: List<Course>) -> List<Course> {
 
 spec fn is_entered(runner: Runner, course_name: Str, courses: [Course]) -> Bool {
   any course in courses {
-    unicode.name_key(course.name) == unicode.name_key(course_name) and course.runners.has(runner)
+    names.key(course.name) == names.key(course_name) and course.runners.has(runner)
   }
 }
 
@@ -92,7 +90,7 @@ fn rows(text: Str, columns: [Str]) -> List<Row> {
   header = if next_filled_row(edit reader) { reader.row } else { List<Text>() }
   header_line = reader.line
   refuse_joined_rows(header, header_line, header.size)
-  headings = header.map(cell => unicode.name_key(cell))
+  headings = header.map(cell => names.key(cell))
   positions = columns.map(column => position_of(column, headings, header_line))
 
   var found = List<Row>(), has_one_line_row = false
@@ -152,7 +150,7 @@ fn Row.cell(self, column: Str) -> Str {
 }
 
 fn Row.name(self, column: Str) -> Str {
-  if @cell(column).is_empty() { fail @mistake("the {column} has no name") }
+  if names.key(@cell(column)).is_empty() { fail @mistake("the {column} has no name") }
   @cell(column)
 }
 
