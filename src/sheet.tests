@@ -55,6 +55,11 @@ test "a name can't forge a line or control the terminal" {
   expect text.count("A\u{fffd}1 B\u{fffd}[2J") == 3
 }
 
+test "a direction mark doesn't spoil the name of a runner without a place" {
+  text = sheet_of([Runner { name: "Ann Berg\u{200e}", time: none, punches: [] }])
+  expect text.lines().has("  Ann Berg did not finish")
+}
+
 test "ordinals" {
   numbers: List<Int> = [1, 2, 3, 4, 10, 11, 12, 13, 21, 22, 23, 101, 111]
   expect numbers.map(number => ordinal(number)).join(" ")
