@@ -1,4 +1,5 @@
 import ./event { Runner }
+import ./made_up { invisible_marks }
 
 fn sheet_of(runners: [Runner], name: Str = "Long") -> Text {
   course = Course { name, time_limit: 3600, controls: [31, 32, 31, 33], runners: copy runners }
@@ -59,6 +60,24 @@ test "a direction mark doesn't spoil the name of a runner without a place" {
   text = sheet_of([Runner { name: "Ann Berg\u{200e}", time: none, punches: [] }])
   expect text.lines().has("  Ann Berg did not finish")
 }
+
+// Prints the name as a course's, a finisher's and an unplaced runner's.
+fn check_printed_alike(middle: Str) {
+  name = "<{middle}>"
+  lines = sheet_of(
+    [Runner { name, time: 60, punches: [31, 32, 31, 33] }, Runner { name, time: 60, punches: [] }],
+    name,
+  ).lines()
+
+  printed = lines.filter(line => line.has('<')).map(line => line.cut_last('>').0.cut('<').1)
+  expect printed.size == 3 and printed[0] == printed[1] and printed[1] == printed[2]
+}
+
+test "any name is printed alike in the heading, the ranking and the list below it" (middle: Text) {
+  check_printed_alike(middle)
+}
+
+test "so is one with an invisible mark" { check_printed_alike(each(invisible_marks)) }
 
 test "ordinals" {
   numbers: List<Int> = [1, 2, 3, 4, 10, 11, 12, 13, 21, 22, 23, 101, 111]
