@@ -1,8 +1,8 @@
 // Lays out one course's part of the results sheet.
-import printf { replace_control_chars }
 import unicode
 import ./event { Course }
 import ./faults { Kind }
+import ./names
 import ./ranking { Placing, is_ranked }
 import ./results { Results, Unplaced }
 import ./times
@@ -10,7 +10,7 @@ import ./times
 pub fn format(course: Course, results: Results) -> Text {
   proved require is_ranked(results.placings)
 
-  name = replace_control_chars(course.name)
+  name = names.printable(course.name)
   controls = course.controls.size.with_noun("control", "controls")
   var text = "{name}: {controls}, time limit {times.format(course.time_limit)}\n\n"
   text += if results.placings.is_empty() {
@@ -31,7 +31,7 @@ fn ranking_table(placings: [Placing]) -> Text {
   for at, Placing { place, finisher } in placings {
     rows.push([
       if is_tied(placings, at) { "={place}" } else { "{place}" },
-      finisher.runner.name,
+      names.printable(finisher.runner.name),
       times.format(finisher.time),
       if finisher.penalty > 0 { "+{times.format(finisher.penalty)}" } else { "" },
       times.format(finisher.total()),
@@ -63,7 +63,7 @@ fn explanation(entry: Unplaced) -> Text {
     "did not finish"
   }
 
-  var text = "  {replace_control_chars(entry.runner.name)} {outcome}\n"
+  var text = "  {names.printable(entry.runner.name)} {outcome}\n"
   if entry.runner.punches.is_empty() { return text + "    missing: every control\n" }
 
   for kind in Kind.all {
