@@ -31,13 +31,19 @@ fn add_runners(entries: [Row], take courses: List<Course>) -> List<Course> {
   // Each row's runner is on the course that it names, and nobody else is added.
   claim if succeeds {
     every row in entries {
-      if row.runner() returns runner { is_entered(runner, row.cell("course"), result) }
+      row.runner() returns runner and is_entered(runner, row.cell("course"), result)
     }
   }
 
   claim if succeeds {
     runner_count(result) == runner_count(old courses) + entries.size
   }
+
+  // A name is on a course only once, so a card that's read twice can't take two places.
+  claim if succeeds { has_no_repeats(entries) }
+
+  // The courses keep their names, limits and controls.
+  claim if succeeds { are_same_courses(result, old courses) }
 
   var positions = Map<Text, Int>(), entered = Set<(Int, Text)>()
   for at, course in courses { positions[names.key(course.name)] = at }
@@ -49,8 +55,16 @@ fn add_runners(entries: [Row], take courses: List<Course>) -> List<Course> {
 
     invariant runner_count(courses) == runner_count(old courses) + done
     invariant every earlier in entries[..done] {
-      if earlier.runner() returns runner { is_entered(runner, earlier.cell("course"), courses) }
+      earlier.runner() returns runner and is_entered(runner, earlier.cell("course"), courses)
     }
+
+    invariant every i in 0..done {
+      positions.get(names.key(entries[i].cell("course"))) is some(position)
+        and entered.has((position, names.key(entries[i].cell("runner"))))
+    }
+
+    invariant has_no_repeats(entries[..done])
+    invariant are_same_courses(courses, old courses)
 
     name = row.name("runner")
     course = row.name("course")
@@ -77,6 +91,21 @@ fn add_runners(entries: [Row], take courses: List<Course>) -> List<Course> {
 spec fn is_entered(runner: Runner, course_name: Str, courses: [Course]) -> Bool {
   any course in courses {
     names.key(course.name) == names.key(course_name) and course.runners.has(runner)
+  }
+}
+
+spec fn has_no_repeats(entries: [Row]) -> Bool {
+  every j in 0..entries.size {
+    every i in 0..j {
+      names.key(entries[i].cell("course")) != names.key(entries[j].cell("course"))
+        or names.key(entries[i].cell("runner")) != names.key(entries[j].cell("runner"))
+    }
+  }
+}
+
+spec fn are_same_courses(a: [Course], b: [Course]) -> Bool {
+  a.size == b.size and every i in 0..a.size {
+    a[i].name == b[i].name and a[i].time_limit == b[i].time_limit and a[i].controls == b[i].controls
   }
 }
 
