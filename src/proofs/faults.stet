@@ -284,6 +284,7 @@ proof fn count_struck_off(blamed: [Int], controls: [Control], control: Control, 
 
   if from < controls.size {
     if blamed.size > 0 and blamed[0] == from {
+      // The first blamed position is now behind us, so the rest of the list decides what's left.
       passed_blame_is_ignored(controls, blamed, from + 1)
       count_struck_off(blamed[1..], controls, control, from + 1)
     } else {
