@@ -6,9 +6,17 @@
   the club wants more than that, such as a limit for each age class, the spec has to say so.
 - **What is an implausible penalty?** The spec doesn't say. Here it's any penalty for a runner within
   the limit, more than five minutes for each started minute over it, or less than somebody who was
-  at least as fast got on the same course.
+  at least as fast got on the same course. Nothing is too small, so a Go module that charged nobody
+  would pass. Should a runner over the limit have to get some penalty?
 - **What follows a rejected penalty?** Here no results are printed, for any course, since a module
   that gave one bad answer can't be trusted with the others.
+- **Is any running time too long or too short to believe?** Here none is. A start of 0:05:00 with a
+  finish of 24:35:00 is ranked as 24:30:00, and a mistyped start can win the course. Refusing such
+  times would take limits from the club, since some events do last a day.
+- **Should runners have card numbers?** Here a runner is known only by name. So a card that's entered
+  twice takes two places if its name is misspelled once, and two people with one name stop the run.
+- **Should a file have to end with a line break?** Here it needn't, since editors often leave it out.
+  So a file that's cut off in its last runner's punches makes that runner a mispunch, with no warning.
 
 ## Rules that must always hold
 1. If I visited every control in order and finished, I get a place, whatever else I punched.
@@ -39,5 +47,6 @@
 - A name may be on a course only once, so that a card that's read twice can't take two places. The
   same name may be on two courses.
 - A finish has to be after its start. Courses need different names, and at least one control each.
-- The first mistake in a file stops the run, and no sheet is printed.
+- A mistake in a file stops the run, and no sheet is printed. Only one is reported: the first in the
+  file's headings, quotes or number of cells if there is one, and otherwise the first in a cell.
 - Go has 30 seconds to answer for each course.

@@ -69,17 +69,20 @@ From a course and its runners to their results:
 
 Around that:
 - Once the runners' file has been cut into rows and accepted, each row's runner is on the course that
-  it names, and nobody else is added. Cutting it into rows and reading each cell are only tested.
+  it names, nobody else is added, no name is on a course twice, and the courses are otherwise
+  unchanged. Cutting it into rows, reading each cell and telling whether two names are the same are
+  only tested.
 - The test for a tie's `=` is true exactly when somebody else has the same place. Printing the mark
   is only tested.
-- No sheet is printed after a mistake in a file, or after any course's penalties are rejected or late.
+- No sheet is printed after a file is refused, or after any course's penalties are rejected or late.
 - The program can't get Go's penalties except through their check, and never uses Go's ranking.
 
 ## What's checked on every run
 Nothing is proved about the Go code, so its penalties are checked, and the check is proved. An answer
 is rejected if the count is wrong, or if a penalty is negative, falls on a runner within the limit, is
 more than five minutes for each started minute over it, or is less than that of somebody who was at
-least as fast. It's rejected for nothing else.
+least as fast. It's rejected for nothing else, so penalties that are too small for the club's scale,
+or all zero, would pass.
 
 ## What's only tested
 - The whole way from the two files to the printed sheet, which takes in reading the files, adding up
@@ -91,6 +94,7 @@ least as fast. It's rejected for nothing else.
 - That blaming the latest controls means blaming one that was taken too soon. This is tried for every
   move of one control on a course of 30.
 - The Go module itself, that its own penalties pass the check, and the code that passes values to it.
-- Which mistakes in a file are refused, the messages, and the exit codes.
+- Which mistakes in a file are refused, the messages, and the exit codes. That includes stray quotes,
+  on 10,000 damaged files, and names that differ only by spacing or invisible characters.
 - Size. 20,000 runners on one course take under a second. The time grows with the square of a
-  course's finishers, and 100,000 runners took 18 seconds.
+  course's finishers, and 100,000 finishers took about half a minute.
