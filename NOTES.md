@@ -1,22 +1,9 @@
 # Notes
 
 ## Open questions
-- **Should a penalty be able to change the order?** Everyone on a course has the same time limit,
-  and the penalty grows with the overrun. So it changes a runner's total, but never their place. If
-  the club wants more than that, such as a limit for each age class, the spec has to say so.
-- **What is an implausible penalty?** The spec doesn't say. Here it's any penalty for a runner within
-  the limit, more than five minutes for each started minute over it, or less than somebody who was
-  at least as fast got on the same course. Nothing is too small, so a Go module that charged nobody
-  would pass. Should a runner over the limit have to get some penalty?
-- **What follows a rejected penalty?** Here no results are printed, for any course, since a module
-  that gave one bad answer can't be trusted with the others.
-- **Is any running time too long or too short to believe?** Here none is. A start of 0:05:00 with a
-  finish of 24:35:00 is ranked as 24:30:00, and a mistyped start can win the course. Refusing such
-  times would take limits from the club, since some events do last a day.
-- **Should runners have card numbers?** Here a runner is known only by name. So a card that's entered
-  twice takes two places if its name is misspelled once, and two people with one name stop the run.
-- **Should a file have to end with a line break?** Here it needn't, since editors often leave it out.
-  So a file that's cut off in its last runner's punches makes that runner a mispunch, with no warning.
+- **Should the slip of a runner with no punches say "missing: every control"?** The sheet does, and a
+  slip is to blame what the sheet blames. But the club also asked for such a slip to be only its first
+  line, so that's what is printed. It's the one exception to rule 9.
 
 ## Rules that must always hold
 1. If I visited every control in order and finished, I get a place, whatever else I punched.
@@ -28,6 +15,10 @@
 5. I'm never placed behind somebody slower, and equal times share a place.
 6. Everyone who entered is in the results exactly once.
 7. The places are the ones that the club's old program gives, ties included.
+8. Adding, changing or removing punch times never changes the results sheet.
+9. Each of my punches is on my slip exactly once, for one visit or among the others, and my slip blames
+   just the visits that the sheet blames.
+10. No split is negative, and if I have a split for every leg, they add up to my running time.
 
 ## Other rules
 - A control is missing once for each punch that it's short of the course's visits to it. Any other
@@ -50,3 +41,33 @@
 - A mistake in a file stops the run, and no sheet is printed. Only one is reported: the first in the
   file's headings, quotes or number of cells if there is one, and otherwise the first in a cell.
 - Go has 30 seconds to answer for each course.
+- A penalty changes a runner's total, but never their place, since a course has one limit for everyone.
+- No penalty is too small: an overrun needn't cost anything.
+- A rejected penalty stops the results of every course, and not just its own.
+- No running time is too long or too short to believe.
+- Runners are known only by name. So a card that's entered twice takes two places if its name is
+  misspelled once.
+- A file needn't end with a line break. So one that's cut off in its last runner's punches can make
+  that runner a mispunch, with no warning.
+- A punch with a bad or empty time or code is a mistake in the file, and so is a time on a course's
+  control. Punches are in their order on the card, whatever their times.
+
+On the slips, which `--splits` prints:
+- They fail whenever the sheet would, with the same message and exit code.
+- Each course has the sheet's heading line, with two blank lines between courses. Each runner follows in
+  the sheet's order, after a blank line.
+- The first line has the sheet's place, `mispunched` or `did not finish`. A runner with no punches gets
+  only that line. Anyone else gets a row for each of the course's visits, and one for the finish.
+- Columns are right-aligned, two spaces apart and sized for that slip, with no trailing spaces.
+- A visit that the sheet blames shows `missing` or `out of order` under Elapsed. Each other visit, in
+  course order, takes the earliest punch of its control after the punch last taken, whatever its time.
+- Elapsed is that punch's time less the start. It's `-` if the punch has no time, there's no start, or
+  the time is before the start, after the finish or earlier than the last time shown above it. Equal
+  times are fine. The finish's is the running time, without penalty, or `-` if there's none.
+- Split is a row's Elapsed less that of the row just above, or less zero for the first. Unless both are
+  times, Split, Rank and Behind are blank, so a split never spans two legs.
+- Rank compares everyone on the course who has a split for that leg number, placed or not. Ties are
+  shared, marked and skipped as places are. Behind is the gap to the best split, and blank for the best.
+- `Other punches:` lists those that no visit took, in card order, and is left out if there are none.
+  Each has its time since the start, unless it has no time, there's no start, or it's before the start
+  or after the finish.
