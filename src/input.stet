@@ -1,7 +1,7 @@
 // Reads the organizer's two CSV files. README.md has their layout.
 import csv
 import unicode
-import ./event { Control, Course, Runner, Seconds }
+import ./event { Control, Course, Punch, Runner, Seconds }
 import ./names
 import ./times
 
@@ -14,7 +14,7 @@ pub fn read_courses(text: Str) -> List<Course> {
     name = row.name("course")
     if not taken.add(names.key(name)) { fail row.mistake("there are two courses named {name}") }
 
-    controls = row.controls("controls")
+    controls = row.controls()
     if controls.is_empty() { fail row.mistake("{name} has no controls") }
     courses.push(Course { name, time_limit: row.time("limit"), controls, runners: [] })
   }
@@ -187,14 +187,27 @@ fn Row.time(self, column: Str) -> Seconds {
   times.parse(@cell(column)) else fail @mistake("the {column} \"{@cell(column)}\" isn't H:MM:SS")
 }
 
-fn Row.controls(self, column: Str) -> List<Control> {
-  @cell(column).words().map(word => {
-    word.parse_digits(10) else fail @mistake("\"{word}\" isn't a control's number")
-  })
+fn Row.controls(self) -> List<Control> { @cell("controls").words().map(word => @control(word)) }
+
+fn Row.control(self, word: Str) -> Control {
+  word.parse_digits(10) else fail @mistake("\"{word}\" isn't a control's number")
+}
+
+// Reads 31 or 31@10:04:10.
+fn Row.punch(self, word: Str) -> Punch {
+  (code, some(clock)) = word.cut('@') else return Punch { control: @control(word) }
+  (some(control), some(time_of_day)) = (code.parse_digits(10), times.parse(clock))
+    else fail @mistake("the punch \"{word}\" isn't NUMBER@H:MM:SS")
+  Punch { control, time_of_day }
 }
 
 fn Row.runner(self) -> Runner {
-  Runner { name: @name("runner"), time: @running_time(), punches: @controls("punches") }
+  Runner {
+    name: @name("runner"),
+    start: if @cell("start").is_empty() { none } else { @time("start") },
+    time: @running_time(),
+    punches: @cell("punches").words().map(word => @punch(word)),
+  }
 }
 
 fn Row.running_time(self) -> Seconds? {

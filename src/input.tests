@@ -1,5 +1,5 @@
 import random { Rng }
-import ./made_up { respelled }
+import ./made_up { respelled, untimed }
 
 const two_courses = "course,limit,controls\nLong,1:00:00,31 32 31\nShort,0:30:00,33\n"
 
@@ -10,8 +10,8 @@ fn runners_from(lines: Str) -> List<Course> {
 }
 
 test "runners are put on their courses" {
-  ann = Runner { name: "Lee, Ann", time: 2705, punches: [31, 99, 32] }
-  bo = Runner { name: "Bo", time: none, punches: [33] }
+  ann = Runner { name: "Lee, Ann", start: 36000, time: 2705, punches: untimed([31, 99, 32]) }
+  bo = Runner { name: "Bo", start: 36000, time: none, punches: untimed([33]) }
   cy = Runner { name: "Cy", time: none, punches: [] }
   expect runners_from(
     "Bo,Short,10:00:00,,33\n\"Lee, Ann\",Long,10:00:00,10:45:05,31 99 32\nCy,Short,,,"
@@ -221,8 +221,43 @@ test "a punch has to be a number" {
   expect runners_from("Ann,Long,,,31 {word}") fails Mistake { line: 2, .. }
 }
 
+test "a card may mix timed and plain punches, and they stay in its order" {
+  expect runners_from("Ann,Long,,,32@24:00:01 31 031@9:04:10")[0].runners[0].punches == [
+    Punch { control: 32, time_of_day: 86401 },
+    Punch { control: 31 },
+    Punch { control: 31, time_of_day: 32650 },
+  ]
+}
+
+test "a timed punch needs both a number and a time" {
+  word = each(
+    "@",
+    "31@",
+    "@10:04:10",
+    "x@10:04:10",
+    "-31@10:04:10",
+    "31@10:04",
+    "31@10:61:00",
+    "31@100:00:00",
+    "31@@10:04:10",
+    "31@10:04:10@10:04:11",
+  )
+
+  expect runners_from("Ann,Long,,,31 {word} 32") fails Mistake {
+    line: 2,
+    message: "the punch \"{word}\" isn't NUMBER@H:MM:SS",
+  }
+}
+
+test "a course's control can't have a time" {
+  expect courses_from("A,1:00:00,31@10:00:00 32") fails Mistake {
+    line: 2,
+    message: `"31@10:00:00" isn't a control's number`,
+  }
+}
+
 test "a damaged file is read or refused, without a panic" (position: u16, new_byte: u8?) {
-  var bytes = copy "\"Ann\",Long,10:00:00,10:45:05,31 32\nBo,Short,9:00:00,,33\n".bytes
+  var bytes = copy "\"Ann\",Long,10:00:00,10:45:05,31 32@10:30:00\nBo,Short,9:00:00,,33\n".bytes
   at = Int(position) % bytes.size
   if new_byte is some(byte) { bytes[at] = byte } else { bytes.truncate(at) }
   _ = runners_from(bytes.utf8_lossy()) catch mistake { expect 2 <= mistake.line <= 4 }

@@ -1,6 +1,8 @@
 // Makes up events with plenty of lost and confused runners, and writes them as the two files.
 import random { Rng }
-import ./event { Control, Course, Runner, max_seconds }
+import ./event { Control, Course, Punch, Runner, Seconds, max_seconds }
+
+pub fn untimed(codes: [Control]) -> List<Punch> { codes.map(control => Punch { control }) }
 
 // With so few codes, most courses repeat a control, and a wrong punch is often on the course.
 pub fn any_control(edit rng: Rng) -> Control { 31 + rng.below(6) }
@@ -36,7 +38,30 @@ pub fn made_up_runner(name: Str, course: Course, edit rng: Rng) -> Runner {
   }
 
   time = course.time_limit + overruns[rng.below(overruns.size)]
-  Runner { name, time: if rng.chance(0.1) { none } else { time }, punches }
+  start = rng.between(0, max_seconds - time)
+  has_finished = not rng.chance(0.1)
+  Runner {
+    name,
+    start: if has_finished or rng.chance(0.5) { start } else { none },
+    time: if has_finished { time } else { none },
+    punches: timed(punches, start, time, edit rng),
+  }
+}
+
+// Most times rise by whole minutes, so that legs often tie. Some are left out, and some are from a
+// wrong clock, often just at or past an end of the run.
+pub fn timed(codes: [Control], start: Seconds, time: Seconds, edit rng: Rng) -> List<Punch> {
+  var punches = List<Punch>(), now: Int = start
+  trouble = [0.0, 0.1, 0.4][rng.below(3)]
+  for control in codes {
+    now += 60 * rng.below(2 + time / 60 / codes.size)
+    wrong = [start - 1, start, now - 61, now + 600, start + time, start + time + 1]
+    shown = if rng.chance(trouble) { wrong[rng.below(wrong.size)] } else { now }
+    time_of_day = if rng.chance(trouble) { none } else { Seconds.of(shown) }
+    punches.push(Punch { control, time_of_day })
+  }
+
+  punches
 }
 
 // These need quoting, aren't ASCII, or look like another part of the sheet.
@@ -85,14 +110,16 @@ pub fn runners_csv(courses: [Course], edit rng: Rng) -> Text {
   var rows = List<List<Text>>()
   for turn, at in turns {
     runner = courses[at].runners[turns[..turn].count(earlier => earlier == at)]
-    start = rng.between(0, max_seconds - (runner.time else 0))
-    has_start = runner.time is not none or rng.chance(0.5)
     rows.push([
       runner.name,
       in_any_spelling(courses[at].name, edit rng),
-      if has_start { clock(start, edit rng) } else { "" },
-      if runner.time is some(time) { clock(start + time, edit rng) } else { "" },
-      codes_of(runner.punches),
+      if runner.start is some(start) { clock(start, edit rng) } else { "" },
+      if (runner.start, runner.time) is (some(start), some(time)) {
+        clock(start + time, edit rng)
+      } else {
+        ""
+      },
+      card_of(runner.punches, edit rng),
       "OK Ravinen,\nLund",
     ])
   }
@@ -101,6 +128,16 @@ pub fn runners_csv(courses: [Course], edit rng: Rng) -> Text {
 }
 
 fn codes_of(controls: [Control]) -> Text { controls.map(control => "{control}").join(" ") }
+
+fn card_of(punches: [Punch], edit rng: Rng) -> Text {
+  var words = List<Text>()
+  for punch in punches {
+    suffix: Text = if punch.time_of_day is some(time) { "@{clock(time, edit rng)}" } else { "" }
+    words.push("{punch.control}{suffix}")
+  }
+
+  words.join(" ")
+}
 
 fn clock(seconds: Int, edit rng: Rng) -> Text {
   hours = (seconds / 3600).zero_pad(rng.between(1, 2))

@@ -1,7 +1,8 @@
 // These tests run the real main on a simulated machine.
 import random { Rng }
 import server/scenarios { CommandResult, run_command, start_command }
-import ./made_up { courses_csv, made_up_event, runners_csv }
+import ./event { max_seconds }
+import ./made_up { courses_csv, made_up_event, runners_csv, timed }
 import ./model { expected_sheet }
 import ./old_penalties { OldPenalties }
 
@@ -12,10 +13,12 @@ const runners_file = """
   Bo,Long,10:00:00,10:40:00,32 31
   """
 
-fn with_tool(scene: fn()) {
-  files: List<(Str, [u8])> = [("courses", courses_file.bytes), ("runners", runners_file.bytes)]
+fn with_files(courses: Str, runners: Str, scene: fn()) {
+  files: List<(Str, [u8])> = [("courses", courses.bytes), ("runners", runners.bytes)]
   scenarios.run(main, autostart: false, files: files, scene)
 }
+
+fn with_tool(scene: fn()) { with_files(courses_file, runners_file, scene) }
 
 fn refusal(exit_code: u8, message: Str) -> CommandResult {
   CommandResult { exit_code, stderr: "punchcheck: {message}\n" }
@@ -79,11 +82,8 @@ test "lost output is reported" with scenarios {
 
 // Writes the event's two files, and compares all that the program prints with the model's sheet.
 fn check_event(courses: [Course], edit rng: Rng) {
-  courses_text = courses_csv(courses, edit rng)
-  runners_text = runners_csv(courses, edit rng)
-  files: List<(Str, [u8])> = [("courses", courses_text.bytes), ("runners", runners_text.bytes)]
   stdout = expected_sheet(courses)
-  scenarios.run(main, autostart: false, files: files, () => {
+  with_files(courses_csv(courses, edit rng), runners_csv(courses, edit rng), () => {
     expect run_command("courses runners") == CommandResult { stdout }
   })
 }
@@ -95,7 +95,8 @@ test "a made-up event goes from its two files to the right sheet" with scenarios
 }
 
 // This reaches the ends of the ranges of times and codes. Only what input.stet refuses is mended: a
-// name that's empty or used twice, a course with no controls, and a run that took no time.
+// name that's empty or used twice, a course with no controls, a run that took no time, and a finish
+// that has no start or is too late to write.
 test "so does an event with any times and codes at all" (drawn: List<Course>, seed: Int)
     with scenarios {
   var courses = copy drawn, rng = random.new(seed)
@@ -105,13 +106,40 @@ test "so does an event with any times and codes at all" (drawn: List<Course>, se
     for number, edit runner in course.runners {
       runner.name = "Runner {number}"
       if runner.time == 0 { runner.time = 1 }
+      if runner.time is some(time) { runner.start = min(runner.start else 0, max_seconds - time) }
 
       // Drawn punches would seldom complete a course.
-      if rng.chance(0.5) { runner.punches.extend(course.controls) }
+      if rng.chance(0.5) {
+        runner.punches.append(
+          timed(course.controls, runner.start else 0, runner.time else 0, edit rng)
+        )
+      }
     }
   }
 
   check_event(courses, edit rng)
+}
+
+test "adding, changing or removing punch times never changes the sheet" with scenarios {
+  var rng = random.new(each(0..50))
+  var courses = made_up_event(edit rng)
+  stdout = expected_sheet(courses)
+  share_with_times = each(0.0, 0.5, 1.0)
+  for edit course in courses {
+    for edit runner in course.runners {
+      for edit punch in runner.punches {
+        punch.time_of_day = if rng.chance(share_with_times) {
+          rng.between(0, max_seconds)
+        } else {
+          none
+        }
+      }
+    }
+  }
+
+  with_files(courses_csv(courses, edit rng), runners_csv(courses, edit rng), () => {
+    expect run_command("courses runners") == CommandResult { stdout }
+  })
 }
 
 test "the made-up events' sheets have plenty of every kind of line" {

@@ -49,7 +49,7 @@ fn not_placed(course: Course) -> Text {
 
 // This is empty for a runner who gets a place.
 fn entry(runner: Runner, controls: [Control]) -> Text {
-  faults = fault_lines(controls, runner.punches)
+  faults = fault_lines(controls, runner.punches.map(punch => punch.control))
   time = runner.time else return "  {runner.name} did not finish\n{faults}"
   if faults.is_empty() { "" } else { "  {runner.name} mispunched ({clock(time)})\n{faults}" }
 }

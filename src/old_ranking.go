@@ -6,7 +6,10 @@ import "club"
 func Rank(course Course) []Line {
 	cards := make([]club.Card, len(course.Runners))
 	for i, runner := range course.Runners {
-		cards[i] = club.Card{Name: runner.Name, Punches: clubCodes(runner.Punches)}
+		cards[i] = club.Card{Name: runner.Name}
+		for _, punch := range runner.Punches {
+			cards[i].Punches = append(cards[i].Punches, int64(punch.Control))
+		}
 		if runner.Time != nil {
 			cards[i].Finished = true
 			cards[i].Time = int64(*runner.Time)

@@ -47,7 +47,7 @@ test "the made-up events have plenty of ties, penalties, detours and mispunches"
     runners += course.runners.size
     tied += placings.count(a => placings.count(b => a.place == b.place) > 1)
     penalized += placings.count(placing => placing.finisher.penalty > 0)
-    detoured += placings.count(placing => placing.finisher.runner.punches != course.controls)
+    detoured += placings.count(placing => placing.finisher.runner.codes() != course.controls)
     missed += unplaced.count(entry => entry.faults.any(fault => fault.kind is :missing))
     misordered += unplaced.count(entry => entry.faults.any(fault => fault.kind is :out_of_order))
   }

@@ -74,14 +74,14 @@ pub fn for_course(course: Course) -> Results {
   // Everyone who mispunched is told of a fault, and nobody else is.
   claim if succeeds {
     every entry in result.unplaced {
-      entry.faults.is_empty() == visited_in_order(course.controls, entry.runner.punches)
+      entry.faults.is_empty() == visited_in_order(course.controls, entry.runner.codes())
     }
   }
 
   // Their faults are the right ones for their own punches.
   claim if succeeds {
     every entry in result.unplaced {
-      faults.are_right(entry.faults, course.controls, entry.runner.punches)
+      faults.are_right(entry.faults, course.controls, entry.runner.codes())
     }
   }
 
@@ -113,15 +113,15 @@ pub fn for_course(course: Course) -> Results {
   }
 
   unplaced =
-    others.map(runner => Unplaced { runner, faults: faults.find(course.controls, runner.punches) })
+    others.map(runner => Unplaced { runner, faults: faults.find(course.controls, runner.codes()) })
 
   Results { placings, unplaced }
 }
 
 fn earns_place(runner: Runner, controls: [Control]) -> Bool {
-  claim result == (runner.time is not none and visited_in_order(controls, runner.punches))
+  claim result == (runner.time is not none and visited_in_order(controls, runner.codes()))
 
-  runner.time is not none and completes(controls, runner.punches)
+  runner.time is not none and completes(controls, runner.codes())
 }
 
 spec fn is_charged_fairly(finisher: Finisher, time_limit: Seconds) -> Bool {

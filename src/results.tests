@@ -1,3 +1,4 @@
+import ./made_up { untimed }
 import ./old_penalties { OldPenalties }
 
 fn course_with(runners: [Runner]) -> Course {
@@ -5,10 +6,10 @@ fn course_with(runners: [Runner]) -> Course {
 }
 
 test "only those who finished with every control get a place" {
-  late = Runner { name: "Late", time: 601, punches: [31, 32] }
-  lost = Runner { name: "Lost", time: 100, punches: [31] }
-  retired = Runner { name: "Retired", time: none, punches: [31, 32] }
-  wanderer = Runner { name: "Wanderer", time: 500, punches: [32, 31, 99, 32] }
+  late = Runner { name: "Late", time: 601, punches: untimed([31, 32]) }
+  lost = Runner { name: "Lost", time: 100, punches: untimed([31]) }
+  retired = Runner { name: "Retired", time: none, punches: untimed([31, 32]) }
+  wanderer = Runner { name: "Wanderer", time: 500, punches: untimed([32, 31, 99, 32]) }
   results = for_course(course_with([late, lost, retired, wanderer]))
 
   expect results.placings == [
@@ -27,17 +28,17 @@ test "a course that nobody ran has empty results" {
 
 test "a rejected penalty leaves no results" {
   OldPenalties.calculate.answer_next(:ok([-60]))
-  course = course_with([Runner { name: "Ann", time: 700, punches: [31, 32] }])
+  course = course_with([Runner { name: "Ann", time: 700, punches: untimed([31, 32]) }])
   expect for_course(course) fails :rejected(700, -60, :negative)
 }
 
 test "each runner gets Go's own penalty, on any plausible scale" {
   OldPenalties.calculate.answer_next(:ok([599, 0, 7]))
   placings = for_course(course_with([
-    Runner { name: "Ann", time: 700, punches: [31, 32] },
-    Runner { name: "Lost", time: 900, punches: [31] },
-    Runner { name: "Bo", time: 500, punches: [31, 32] },
-    Runner { name: "Cy", time: 601, punches: [31, 32] },
+    Runner { name: "Ann", time: 700, punches: untimed([31, 32]) },
+    Runner { name: "Lost", time: 900, punches: untimed([31]) },
+    Runner { name: "Bo", time: 500, punches: untimed([31, 32]) },
+    Runner { name: "Cy", time: 601, punches: untimed([31, 32]) },
   ])).placings
 
   expect OldPenalties.calculate.calls[0].args.times == [700, 500, 601]

@@ -1,5 +1,5 @@
 import ./event { Runner }
-import ./made_up { invisible_marks }
+import ./made_up { invisible_marks, untimed }
 
 fn sheet_of(runners: [Runner], name: Str = "Long") -> Text {
   course = Course { name, time_limit: 3600, controls: [31, 32, 31, 33], runners: copy runners }
@@ -8,9 +8,9 @@ fn sheet_of(runners: [Runner], name: Str = "Long") -> Text {
 
 test "ties are marked, and penalties are shown" {
   expect sheet_of([
-    Runner { name: "Åsa", time: 3601, punches: [31, 32, 31, 33] },
-    Runner { name: "Bo", time: 3000, punches: [31, 32, 31, 33] },
-    Runner { name: "Cy", time: 3000, punches: [31, 32, 31, 33] },
+    Runner { name: "Åsa", time: 3601, punches: untimed([31, 32, 31, 33]) },
+    Runner { name: "Bo", time: 3000, punches: untimed([31, 32, 31, 33]) },
+    Runner { name: "Cy", time: 3000, punches: untimed([31, 32, 31, 33]) },
   ]) == """
     Long: 4 controls, time limit 1:00:00
 
@@ -24,9 +24,9 @@ test "ties are marked, and penalties are shown" {
 
 test "everyone without a place is told why" {
   expect sheet_of([
-    Runner { name: "Di", time: 3000, punches: [33, 31, 32] },
-    Runner { name: "Ed", time: none, punches: [31, 32] },
-    Runner { name: "Flo", time: none, punches: [31, 32, 31, 33] },
+    Runner { name: "Di", time: 3000, punches: untimed([33, 31, 32]) },
+    Runner { name: "Ed", time: none, punches: untimed([31, 32]) },
+    Runner { name: "Flo", time: none, punches: untimed([31, 32, 31, 33]) },
     Runner { name: "Gus", time: none, punches: [] },
   ]) == """
     Long: 4 controls, time limit 1:00:00
@@ -49,7 +49,10 @@ test "everyone without a place is told why" {
 test "a name can't forge a line or control the terminal" {
   name = "A\n1 B\x1b[2J"
   text = sheet_of(
-    [Runner { name, time: 60, punches: [31, 32, 31, 33] }, Runner { name, time: 60, punches: [] }],
+    [
+      Runner { name, time: 60, punches: untimed([31, 32, 31, 33]) },
+      Runner { name, time: 60, punches: [] },
+    ],
     name,
   )
 
@@ -65,7 +68,10 @@ test "a direction mark doesn't spoil the name of a runner without a place" {
 fn check_printed_alike(middle: Str) {
   name = "<{middle}>"
   lines = sheet_of(
-    [Runner { name, time: 60, punches: [31, 32, 31, 33] }, Runner { name, time: 60, punches: [] }],
+    [
+      Runner { name, time: 60, punches: untimed([31, 32, 31, 33]) },
+      Runner { name, time: 60, punches: [] },
+    ],
     name,
   ).lines()
 
