@@ -1,0 +1,148 @@
+// Works out when a runner reached each control, and how long each leg took.
+import ./event { Control, Punch, Runner, Seconds }
+import ./faults { Fault, Kind }
+import ./visits { Visit, blame_only, take_earliest, use_each_once }
+
+pub type Elapsed = time(Seconds) | unknown | blamed(Kind)
+
+// A punch that no visit took.
+pub data Other { control: Control, elapsed: Seconds? }
+
+// `elapsed` and `splits` have an item for each visit on the course, and then one for the finish.
+pub data Timing { elapsed: List<Elapsed>, splits: List<Seconds?>, others: List<Other> }
+
+pub fn for_runner(runner: Runner, controls: [Control], found: [Fault]) -> Timing {
+  proved require faults.are_right(found, controls, runner.codes())
+  claim result.elapsed.size == controls.size + 1
+
+  // It all follows from one matching of the visits with the punches, which blames just these
+  // faults.
+  claim any matched: [Visit] {
+    any rest: [Size] {
+      blame_only(matched, found)
+        and take_earliest(matched, controls, runner.codes())
+        and use_each_once(matched, rest, runner.punches.size)
+        and are_elapsed(result.elapsed, matched, runner)
+        and are_others(result.others, rest, runner)
+    }
+  }
+
+  claim are_splits(result.splits, result.elapsed)
+
+  // No split is negative, and a full set adds up to the running time.
+  claim every split in result.splits { (split else 0) >= 0 }
+  claim if result.splits.all(split => split is not none) {
+    runner.time is some(time) and result.splits.sum(split => split else 0) == time
+  }
+
+  matching = visits.match_up(controls, runner.codes(), found)
+  elapsed = elapsed_times(matching.visits, runner)
+  others = matching.others.map(at => Other {
+    control: runner.punches[at].control,
+    elapsed: since_start(runner.punches[at], runner),
+  })
+
+  Timing { elapsed, splits: differences(elapsed), others }
+}
+
+// Returns none unless the punch's time is known to be within the run.
+fn since_start(punch: Punch, runner: Runner) -> Seconds? {
+  claim (result is not none)
+    == (punch.time_of_day is some(clock)
+      and runner.start is some(start)
+      and start <= clock
+      and (if runner.time is some(time) { clock <= start + time }))
+  claim if result is some(seconds) {
+    runner.start is some(start) and punch.time_of_day is some(clock) and start + seconds == clock
+  }
+
+  seconds = (try punch.time_of_day) - (try runner.start)
+  if seconds < 0 or (runner.time is some(time) and seconds > time) { none } else { seconds }
+}
+
+spec fn are_others(others: [Other], positions: [Size], runner: Runner) -> Bool {
+  others.size == positions.size and every i in 0..others.size {
+    runner.punches.get(positions[i]) is some(punch)
+      and others[i].control == punch.control
+      and others[i].elapsed == since_start(punch, runner)
+  }
+}
+
+// The last time in these rows, or zero if they have none.
+spec fn last_shown(rows: [Elapsed]) -> Int {
+  last = rows.last() else return 0
+  if last is :time(seconds) { seconds } else { last_shown(rows[..rows.size - 1]) }
+}
+
+spec fn is_elapsed(row: Elapsed, above: [Elapsed], visit: Visit, runner: Runner) -> Bool {
+  match visit {
+    :blamed(kind) => row == :blamed(kind)
+    :punched(at) => if runner.punches.get(at) is some(punch)
+        and since_start(punch, runner) is some(seconds)
+        and seconds >= last_shown(above) {
+      row == :time(seconds)
+    } else {
+      row == :unknown
+    }
+  }
+}
+
+spec fn are_elapsed(rows: [Elapsed], matched: [Visit], runner: Runner) -> Bool {
+  rows.size == matched.size + 1
+    and (every i in 0..matched.size { is_elapsed(rows[i], rows[..i], matched[i], runner) })
+    and rows[matched.size] == if runner.time is some(time) { :time(time) } else { :unknown }
+}
+
+// True if no time is earlier than one above it.
+spec fn never_go_back(rows: [Elapsed]) -> Bool {
+  every j in 0..rows.size {
+    every i in 0..j {
+      if rows[i] is :time(earlier) and rows[j] is :time(later) { earlier <= later }
+    }
+  }
+}
+
+fn elapsed_times(matched: [Visit], runner: Runner) -> List<Elapsed> {
+  claim are_elapsed(result, matched, runner)
+  claim never_go_back(result)
+
+  var rows = List<Elapsed>(), latest = 0
+  for visit in matched {
+    match visit {
+      :blamed(kind) => rows.push(:blamed(kind))
+      :punched(at) => {
+        if since_start(runner.punches[at], runner) is some(seconds) and seconds >= latest {
+          rows.push(:time(seconds))
+          latest = seconds
+        } else {
+          rows.push(:unknown)
+        }
+      }
+    }
+  }
+
+  rows.push(if runner.time is some(time) { :time(time) } else { :unknown })
+  rows
+}
+
+// A leg has a split just when both its ends have times, so a split never spans two legs.
+spec fn are_splits(splits: [Seconds?], rows: [Elapsed]) -> Bool {
+  splits.size == rows.size and every leg in 0..rows.size {
+    if rows[leg] is :time(end)
+        and (if leg == 0 { Elapsed.time(0) } else { rows[leg - 1] }) is :time(begin) {
+      splits[leg] is some(split) and begin + split == end
+    } else {
+      splits[leg] is none
+    }
+  }
+}
+
+fn differences(rows: [Elapsed]) -> List<Seconds?> {
+  proved require never_go_back(rows)
+  claim are_splits(result, rows)
+
+  List.filled_by(rows.size, leg => {
+    above: Elapsed = if leg == 0 { :time(0) } else { rows[leg - 1] }
+    if (above, rows[leg]) is (:time(begin), :time(end)) { Seconds(end - begin) } else { none }
+  })
+}
