@@ -1,6 +1,6 @@
-// punchcheck COURSES RUNNERS
+// punchcheck [--splits] COURSES RUNNERS
 //
-// Prints the results sheet of an orienteering event.
+// Prints the results sheet of an orienteering event, or its split slips.
 import cli
 import io
 import system
@@ -11,6 +11,7 @@ import ./old_ranking { OldRanking }
 import ./penalties
 import ./results
 import ./sheet
+import ./slips
 import ./times
 
 // Go's penalties can only be had through their check, and its ranking is only for the tests.
@@ -19,6 +20,7 @@ claim never uses OldRanking
 
 // Checks an orienteering event's punches, and prints the results.
 data Options {
+  splits: Bool,       // print each runner's split slip in place of the results sheet
   courses: cli.File,  // a CSV file with the columns course, limit and controls
   runners: cli.File,  // a CSV file with the columns runner, course, start, finish and punches
 }
@@ -52,12 +54,12 @@ fn describe(failure: penalties.Failure) -> Text {
   }
 }
 
-fn course_sheet(course: Course) -> Text {
+fn course_sheet(course: Course, as_slips: Bool) -> Text {
   outcome = results.for_course(course) catch e {
     fail Failure { problem: :bad_penalties, message: "{course.name}: {describe(e)}" }
   }
 
-  sheet.format(course, outcome)
+  if as_slips { slips.format(course, outcome) } else { sheet.format(course, outcome) }
 }
 
 fn run(options: Options) {
@@ -77,7 +79,7 @@ fn run(options: Options) {
   courses = read_file(options.runners, text => input.read_runners(text, empty_courses))
 
   // Nothing is printed until every course's penalties have been accepted.
-  sheets = courses.map(course => course_sheet(course))
+  sheets = courses.map(course => course_sheet(course, options.splits))
   io.write_stdout(sheets.join("\n\n")) catch e {
     fail Failure { problem: :output_lost, message: "the sheet is incomplete: {e}" }
   }

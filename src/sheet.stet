@@ -10,9 +10,7 @@ import ./times
 pub fn format(course: Course, results: Results) -> Text {
   proved require is_ranked(results.placings)
 
-  name = names.printable(course.name)
-  controls = course.controls.size.with_noun("control", "controls")
-  var text = "{name}: {controls}, time limit {times.format(course.time_limit)}\n\n"
+  var text = "{heading(course)}\n"
   text += if results.placings.is_empty() {
     "Nobody completed this course.\n"
   } else {
@@ -24,13 +22,18 @@ pub fn format(course: Course, results: Results) -> Text {
   text
 }
 
+pub fn heading(course: Course) -> Text {
+  controls = course.controls.size.with_noun("control", "controls")
+  "{names.printable(course.name)}: {controls}, time limit {times.format(course.time_limit)}\n"
+}
+
 fn ranking_table(placings: [Placing]) -> Text {
   proved require is_ranked(placings)
 
   var rows: List<List<Text>> = [["Place", "Runner", "Time", "Penalty", "Total"]]
-  for at, Placing { place, finisher } in placings {
+  for at, Placing { finisher, .. } in placings {
     rows.push([
-      if is_tied(placings, at) { "={place}" } else { "{place}" },
+      place_at(placings, at),
       names.printable(finisher.runner.name),
       times.format(finisher.time),
       if finisher.penalty > 0 { "+{times.format(finisher.penalty)}" } else { "" },
@@ -39,6 +42,16 @@ fn ranking_table(placings: [Placing]) -> Text {
   }
 
   unicode.format_table(rows, [:right, :left, :right, :right, :right])
+}
+
+pub fn place_at(placings: [Placing], at: Size) -> Text {
+  proved require is_ranked(placings)
+
+  marked(placings[at].place, is_tied(placings, at))
+}
+
+pub fn marked(place: Int, is_shared: Bool) -> Text {
+  if is_shared { "={place}" } else { "{place}" }
 }
 
 fn is_tied(placings: [Placing], at: Size) -> Bool {
@@ -51,7 +64,7 @@ fn is_tied(placings: [Placing], at: Size) -> Bool {
   placings.get(at - 1)?.place == place or placings.get(at + 1)?.place == place
 }
 
-table label(kind: Kind) -> Str {
+pub table label(kind: Kind) -> Str {
   :missing      => "missing"
   :out_of_order => "out of order"
 }
