@@ -4,6 +4,7 @@ import server/scenarios { CommandResult, run_command, start_command }
 import ./event { max_seconds }
 import ./made_up { courses_csv, made_up_event, runners_csv, timed }
 import ./model { expected_sheet }
+import ./model_slips { expected_slips }
 import ./old_penalties { OldPenalties }
 
 const courses_file = "course,limit,controls\nLong,1:00:00,31 32\nShort,0:30:00,33\n"
@@ -123,15 +124,16 @@ test "lost output is reported" with scenarios {
   })
 }
 
-// Writes the event's two files, and compares all that the program prints with the model's sheet.
+// Writes the event's two files, and compares all that the program prints with the model's.
 fn check_event(courses: [Course], edit rng: Rng) {
-  stdout = expected_sheet(courses)
+  (sheet_text, slips_text) = (expected_sheet(courses), expected_slips(courses))
   with_files(courses_csv(courses, edit rng), runners_csv(courses, edit rng), () => {
-    expect run_command("courses runners") == CommandResult { stdout }
+    expect run_command("courses runners") == CommandResult { stdout: sheet_text }
+    expect run_command("--splits courses runners") == CommandResult { stdout: slips_text }
   })
 }
 
-test "a made-up event goes from its two files to the right sheet" with scenarios {
+test "a made-up event goes from its two files to the right sheet and slips" with scenarios {
   var rng = random.new(each(0..200))
   courses = made_up_event(edit rng)
   check_event(courses, edit rng)
@@ -197,5 +199,31 @@ test "the made-up events' sheets have plenty of every kind of line" {
     "(21st)", "\n\n\n",
   ] {
     expect sheets.count(part) >= 10
+  }
+}
+
+test "so do their slips" {
+  var printed = ""
+  for seed in 0..50 {
+    var rng = random.new(seed)
+    printed += expected_slips(made_up_event(edit rng))
+  }
+
+  for part in [
+    ": place =",
+    ": mispunched\nLeg",
+    ": did not finish\nLeg",
+    ": did not finish\n\n",
+    " missing\n",
+    " out of order\n",
+    " -\n",
+    " =1\n",
+    " =2  +",
+    " 3  +",
+    "Other punches",
+    "), ",
+    "0:00:00  0:00:00",
+  ] {
+    expect printed.count(part) >= 10
   }
 }

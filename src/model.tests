@@ -4,12 +4,12 @@ import ./event { Control, Course, Runner }
 import ./old_ranking { OldRanking }
 
 pub fn expected_sheet(courses: [Course]) -> Text {
-  courses.map(course => heading(course) + ranking(course) + not_placed(course)).join("\n\n")
+  courses.map(course => heading(course) + "\n" + ranking(course) + not_placed(course)).join("\n\n")
 }
 
-fn heading(course: Course) -> Text {
+pub fn heading(course: Course) -> Text {
   noun = if course.controls.size == 1 { "control" } else { "controls" }
-  "{course.name}: {course.controls.size} {noun}, time limit {clock(course.time_limit)}\n\n"
+  "{course.name}: {course.controls.size} {noun}, time limit {clock(course.time_limit)}\n"
 }
 
 fn ranking(course: Course) -> Text {
@@ -60,11 +60,8 @@ fn fault_lines(controls: [Control], punches: [Control]) -> Text {
   var missing = List<Text>(), out_of_order = List<Text>()
   blamed = blamed_positions(controls, punches)
   for index in blamed {
-    control = controls[index]
-    shortfall = controls.count(code => code == control) - punches.count(code => code == control)
-    later_faults = blamed.count(other => other > index and controls[other] == control)
-    edit list = if later_faults < shortfall { missing } else { out_of_order }
-    list.push("{control} ({ordinal(index + 1)})")
+    edit list = if is_missing(index, blamed, controls, punches) { missing } else { out_of_order }
+    list.push("{controls[index]} ({ordinal(index + 1)})")
   }
 
   var text = ""
@@ -73,8 +70,14 @@ fn fault_lines(controls: [Control], punches: [Control]) -> Text {
   text
 }
 
+pub fn is_missing(index: Int, blamed: [Int], controls: [Control], punches: [Control]) -> Bool {
+  control = controls[index]
+  shortfall = controls.count(code => code == control) - punches.count(code => code == control)
+  blamed.count(other => other > index and controls[other] == control) < shortfall
+}
+
 // Credits each control in turn with its next punch, unless that would cost more credits later.
-fn blamed_positions(controls: [Control], punches: [Control]) -> List<Int> {
+pub fn blamed_positions(controls: [Control], punches: [Control]) -> List<Int> {
   var blamed = List<Int>(), used = 0, wanted = most_credits(controls, punches)
   for index, control in controls {
     if punches[used..].find_where(punch => punch == control) is some(at)
@@ -111,6 +114,6 @@ fn ordinal(number: Int) -> Text {
   "{number}{suffix}"
 }
 
-fn clock(seconds: Int) -> Text {
+pub fn clock(seconds: Int) -> Text {
   "{seconds / 3600}:{seconds % 3600 / 600}{seconds % 600 / 60}:{seconds % 60 / 10}{seconds % 10}"
 }
