@@ -1,0 +1,28 @@
+#!/bin/sh
+# Prints slips for 2,000 runners on one course of 30 controls, with every punch timed.
+set -eu
+
+# Runner n takes 60 + n % 100 seconds on every leg. One in four skips the 10th control.
+awk 'function clock(t) { return sprintf("%d:%02d:%02d", t / 3600, t / 60 % 60, t % 60) }
+BEGIN {
+  for (code = 31; code <= 60; code++) course = course " " code
+  print "course,limit,controls\nLong,1:00:00," course > "courses.csv"
+  print "runner,course,start,finish,punches"
+  for (n = 0; n < 2000; n++) {
+    start = 36000 + n
+    pace = 60 + n % 100
+    punches = ""
+    for (leg = 1; leg <= 30; leg++) {
+      if (n % 4 != 1 || leg != 10) punches = punches " " (30 + leg) "@" clock(start + leg * pace)
+    }
+    printf "R%d,Long,%s,%s,%s\n", n, clock(start), clock(start + 31 * pace), punches
+  }
+}' > runners.csv
+
+# This takes a small fraction of a second, so only a change that keeps the crowd waiting fails.
+timeout 10 "$PROGRAM" --splits courses.csv runners.csv > out
+[ "$(grep -c '^R[0-9]*: place =' out)" = 1500 ]
+[ "$(grep -c '^ 10       40  missing$' out)" = 500 ]
+[ "$(grep -c ' 0:01:00    =1$' out)" = 620 ]
+[ "$(grep -c '^ 10       40  0:26:30  0:02:39  =1481  +0:01:39$' out)" = 20 ]
+[ "$(grep -c '^ 31   finish  1:22:09  0:02:39  =1981  +0:01:39$' out)" = 20 ]
