@@ -77,6 +77,16 @@ pub spec fn are_right(faults: [Fault], controls: [Control], punches: [Control]) 
     and have_right_kinds(faults, controls, punches)
 }
 
+pub proof fn clean_run_has_none(controls: [Control], punches: [Control]) {
+  require visited_in_order(controls, punches)
+  claim are_right([], controls, punches)
+
+  nothing_struck_off(controls, 0)
+  prove every control: Control { controls.count_of(control) <= punches.count_of(control) } by {
+    every_visit_needs_a_punch(controls, punches, control)
+  }
+}
+
 // Returns the faults in course order.
 pub fn find(controls: [Control], punches: [Control]) -> List<Fault> {
   claim result.is_empty() == visited_in_order(controls, punches)
@@ -84,10 +94,7 @@ pub fn find(controls: [Control], punches: [Control]) -> List<Fault> {
 
   proof nothing_struck_off(controls, 0)
   if completes(controls, punches) {
-    prove every control: Control { controls.count_of(control) <= punches.count_of(control) } by {
-      every_visit_needs_a_punch(controls, punches, control)
-    }
-
+    proof clean_run_has_none(controls, punches)
     return []
   }
 

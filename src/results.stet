@@ -105,6 +105,8 @@ pub fn for_course(course: Course) -> Results {
   spec ranked = placings.map(placing => placing.finisher)
   proof permutation_map(ranked, finishers, finisher => finisher.runner)
   prove ranked.map(finisher => finisher.runner) == placings.map(placing => placing.finisher.runner)
+  proof permutation_map(ranked, finishers, finisher => (finisher.runner, Int(finisher.penalty)))
+  prove qualified == qualifiers(course)
   prove every placing in placings { finishers.has(placing.finisher) }
   prove every a in placings {
     every b in placings {

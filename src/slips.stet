@@ -50,6 +50,7 @@ fn in_sheet_order(course: Course, results: Results) -> List<Slip> {
   var slips = List<Slip>()
   for at, placing in results.placings {
     runner = placing.finisher.runner
+    proof faults.clean_run_has_none(course.controls, runner.codes())
     slips.push(Slip {
       runner,
       outcome: "place {sheet.place_at(results.placings, at)}",

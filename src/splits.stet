@@ -42,7 +42,10 @@ pub fn for_runner(runner: Runner, controls: [Control], found: [Fault]) -> Timing
     elapsed: since_start(runner.punches[at], runner),
   })
 
-  Timing { elapsed, splits: differences(elapsed), others }
+  splits = differences(elapsed)
+  proof splits_add_up(splits, elapsed, controls.size)
+  prove splits[..controls.size + 1] == splits
+  Timing { elapsed, splits, others }
 }
 
 // Returns none unless the punch's time is known to be within the run.
@@ -107,7 +110,17 @@ fn elapsed_times(matched: [Visit], runner: Runner) -> List<Elapsed> {
   claim never_go_back(result)
 
   var rows = List<Elapsed>(), latest = 0
-  for visit in matched {
+  for done, visit in matched {
+    invariant rows.size == done and latest == last_shown(rows) and latest >= 0
+    invariant every i in 0..done { is_elapsed(rows[i], rows[..i], matched[i], runner) }
+    invariant every row in rows {
+      if row is :time(seconds) { seconds <= latest }
+    }
+
+    invariant if runner.time is some(time) { latest <= time }
+    invariant never_go_back(rows)
+
+    spec before = rows
     match visit {
       :blamed(kind) => rows.push(:blamed(kind))
       :punched(at) => {
@@ -119,9 +132,14 @@ fn elapsed_times(matched: [Visit], runner: Runner) -> List<Elapsed> {
         }
       }
     }
+
+    prove every i in 0..=done { rows[..i] == before[..i] }
+    prove rows[..done] == before
   }
 
+  spec visited = rows
   rows.push(if runner.time is some(time) { :time(time) } else { :unknown })
+  prove every i in 0..matched.size { rows[..i] == visited[..i] }
   rows
 }
 
@@ -145,4 +163,15 @@ fn differences(rows: [Elapsed]) -> List<Seconds?> {
     above: Elapsed = if leg == 0 { :time(0) } else { rows[leg - 1] }
     if (above, rows[leg]) is (:time(begin), :time(end)) { Seconds(end - begin) } else { none }
   })
+}
+
+// With a split for every leg, those up to any row add up to that row's time.
+proof fn splits_add_up(splits: [Seconds?], rows: [Elapsed], leg: Int) {
+  require are_splits(splits, rows), 0 <= leg < rows.size
+  decreases leg
+  claim if splits.all(split => split is not none) {
+    rows[leg] is :time(end) and splits[..leg + 1].sum(split => split else 0) == end
+  }
+
+  if leg > 0 { splits_add_up(splits, rows, leg - 1) }
 }

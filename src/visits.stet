@@ -53,21 +53,50 @@ pub fn match_up(controls: [Control], punches: [Control], found: [Fault]) -> Matc
 
   var visits = List<Visit>(), others = List<Size>(), at = 0
   for index, control in controls {
+    invariant visits.size == index and at == after_last(visits) and at <= punches.size
+    invariant every fault in found {
+      if fault.index < index { visits[fault.index] == :blamed(fault.kind) }
+    }
+
+    invariant every i in 0..index {
+      if visits[i] is :blamed(_) {
+        any fault in found { fault.index == i }
+      }
+    }
+
+    invariant take_earliest(visits, controls, punches)
+    invariant use_each_once(visits, others, at)
+    invariant every other in others { other < at }
+
+    spec before = visits
     if found.first_where(fault => fault.index == index) is some(fault) {
       visits.push(:blamed(fault.kind))
+      prove every i in 0..=index { visits[..i] == before[..i] }
       continue
     }
 
     // The faults explain the punches, so there is one for this visit.
     while punches[at] != control {
+      invariant after_last(visits) <= at
+      invariant every passed in after_last(visits)..at { punches.get(passed) != control }
+      invariant use_each_once(visits, others, at)
+      invariant every other in others { other < at }
+
       others.push(at)
       at += 1
     }
 
     visits.push(:punched(at))
+    prove every i in 0..=index { visits[..i] == before[..i] }
     at += 1
   }
 
-  for rest in at..punches.size { others.push(rest) }
+  for rest in at..punches.size {
+    invariant use_each_once(visits, others, rest)
+    invariant every other in others { other < rest }
+
+    others.push(rest)
+  }
+
   Matching { visits, others }
 }
