@@ -1,4 +1,6 @@
 // Compares the runners on one leg of a course.
+must only panic explicitly
+
 import ./event { Seconds }
 
 // `behind` is the gap to the best split.

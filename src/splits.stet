@@ -1,4 +1,6 @@
 // Works out when a runner reached each control, and how long each leg took.
+must only panic explicitly
+
 import ./event { Control, Punch, Runner, Seconds }
 import ./faults { Fault, Kind }
 import ./visits { Visit, blame_only, take_earliest, use_each_once }
@@ -29,8 +31,8 @@ pub fn for_runner(runner: Runner, controls: [Control], found: [Fault]) -> Timing
 
   claim are_splits(result.splits, result.elapsed)
 
-  // No split is negative, and a full set adds up to the running time.
-  claim every split in result.splits { (split else 0) >= 0 }
+  // Times never go back, so no split is negative, and a full set adds up to the running time.
+  claim never_go_back(result.elapsed)
   claim if result.splits.all(split => split is not none) {
     runner.time is some(time) and result.splits.sum(split => split else 0) == time
   }
@@ -106,6 +108,10 @@ spec fn never_go_back(rows: [Elapsed]) -> Bool {
 }
 
 fn elapsed_times(matched: [Visit], runner: Runner) -> List<Elapsed> {
+  proved require every visit in matched {
+    if visit is :punched(at) { at < runner.punches.size }
+  }
+
   claim are_elapsed(result, matched, runner)
   claim never_go_back(result)
 

@@ -1,6 +1,8 @@
 // Decides which of a runner's punches stands for each visit on the course.
+must only panic explicitly
+
 import ./event { Control }
-import ./faults { Fault, Kind }
+import ./faults { Fault, Kind, can_finish, can_still_finish }
 
 // `at` is a position on the card.
 pub type Visit = punched(at: Size) | blamed(Kind)
@@ -64,11 +66,13 @@ pub fn match_up(controls: [Control], punches: [Control], found: [Fault]) -> Matc
       }
     }
 
+    invariant can_finish(found, controls, punches, index, at)
     invariant take_earliest(visits, controls, punches)
     invariant use_each_once(visits, others, at)
     invariant every other in others { other < at }
 
     spec before = visits
+    proof can_still_finish(found, controls, punches, index, at)
     if found.first_where(fault => fault.index == index) is some(fault) {
       visits.push(:blamed(fault.kind))
       prove every i in 0..=index { visits[..i] == before[..i] }
@@ -77,15 +81,19 @@ pub fn match_up(controls: [Control], punches: [Control], found: [Fault]) -> Matc
 
     // The faults explain the punches, so there is one for this visit.
     while punches[at] != control {
-      invariant after_last(visits) <= at
+      invariant after_last(visits) <= at < punches.size
+      invariant can_finish(found, controls, punches, index, at)
       invariant every passed in after_last(visits)..at { punches.get(passed) != control }
       invariant use_each_once(visits, others, at)
       invariant every other in others { other < at }
 
+      proof can_still_finish(found, controls, punches, index, at)
       others.push(at)
       at += 1
+      proof can_still_finish(found, controls, punches, index, at)
     }
 
+    proof can_still_finish(found, controls, punches, index, at)
     visits.push(:punched(at))
     prove every i in 0..=index { visits[..i] == before[..i] }
     at += 1
