@@ -7,9 +7,15 @@ pub type Control = Int where it >= 0
 pub const max_seconds = 100 * 3600 - 1
 pub type Seconds = Int where 0 <= it <= max_seconds
 
-// `time_of_day` is by the control's own clock, which may be wrong. The results mustn't depend on
-// it.
-pub data Punch { control: Control, time_of_day: Seconds? = none }
+// The time is by the control's own clock, which may be wrong. It's private so that a claim in
+// main.stet can say who reads it.
+pub type Punch { pub control: Control, clock: Seconds? }
+
+pub fn Punch.new(control: Control, time_of_day: Seconds? = none) -> Punch {
+  Punch { control, clock: time_of_day }
+}
+
+pub fn Punch.time_of_day(self) -> Seconds? { @clock }
 
 // `start` is a time of day. `time` runs from the start to the finish, and is none for a runner who
 // didn't finish.

@@ -195,10 +195,10 @@ fn Row.control(self, word: Str) -> Control {
 
 // Reads 31 or 31@10:04:10.
 fn Row.punch(self, word: Str) -> Punch {
-  (code, some(clock)) = word.cut('@') else return Punch { control: @control(word) }
+  (code, some(clock)) = word.cut('@') else return Punch(@control(word))
   (some(control), some(time_of_day)) = (code.parse_digits(10), times.parse(clock))
     else fail @mistake("the punch \"{word}\" isn't NUMBER@H:MM:SS")
-  Punch { control, time_of_day }
+  Punch(control, time_of_day)
 }
 
 fn Row.runner(self) -> Runner {

@@ -222,11 +222,8 @@ test "a punch has to be a number" {
 }
 
 test "a card may mix timed and plain punches, and they stay in its order" {
-  expect runners_from("Ann,Long,,,32@24:00:01 31 031@9:04:10")[0].runners[0].punches == [
-    Punch { control: 32, time_of_day: 86401 },
-    Punch { control: 31 },
-    Punch { control: 31, time_of_day: 32650 },
-  ]
+  expect runners_from("Ann,Long,,,32@24:00:01 31 031@9:04:10")[0].runners[0].punches
+    == [Punch(32, 86401), Punch(31), Punch(31, 32650)]
 }
 
 test "a timed punch needs both a number and a time" {

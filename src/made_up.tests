@@ -2,7 +2,7 @@
 import random { Rng }
 import ./event { Control, Course, Punch, Runner, Seconds, max_seconds }
 
-pub fn untimed(codes: [Control]) -> List<Punch> { codes.map(control => Punch { control }) }
+pub fn untimed(codes: [Control]) -> List<Punch> { codes.map(control => Punch(control)) }
 
 // With so few codes, most courses repeat a control, and a wrong punch is often on the course.
 pub fn any_control(edit rng: Rng) -> Control { 31 + rng.below(6) }
@@ -58,7 +58,7 @@ pub fn timed(codes: [Control], start: Seconds, time: Seconds, edit rng: Rng) -> 
     wrong = [start - 1, start, now - 61, now + 600, start + time, start + time + 1]
     shown = if rng.chance(trouble) { wrong[rng.below(wrong.size)] } else { now }
     time_of_day = if rng.chance(trouble) { none } else { Seconds.of(shown) }
-    punches.push(Punch { control, time_of_day })
+    punches.push(Punch(control, time_of_day))
   }
 
   punches
@@ -132,7 +132,7 @@ fn codes_of(controls: [Control]) -> Text { controls.map(control => "{control}").
 fn card_of(punches: [Punch], edit rng: Rng) -> Text {
   var words = List<Text>()
   for punch in punches {
-    suffix: Text = if punch.time_of_day is some(time) { "@{clock(time, edit rng)}" } else { "" }
+    suffix: Text = if punch.time_of_day() is some(time) { "@{clock(time, edit rng)}" } else { "" }
     words.push("{punch.control}{suffix}")
   }
 

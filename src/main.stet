@@ -4,7 +4,7 @@
 import cli
 import io
 import system
-import ./event { Course }
+import ./event { Course, Punch }
 import ./input
 import ./old_penalties { OldPenalties }
 import ./old_ranking { OldRanking }
@@ -17,6 +17,9 @@ import ./times
 // Go's penalties can only be had through their check, and its ranking is only for the tests.
 claim never uses OldPenalties except [penalties.calculate]
 claim never uses OldRanking
+
+// Only the slips read a punch's time, so a wrong clock can't change the results sheet.
+claim never uses Punch.time_of_day except [slips.format]
 
 // Checks an orienteering event's punches, and prints the results.
 data Options {
@@ -74,6 +77,9 @@ fn run(options: Options) {
   claim before penalties.calculate(_, _) { io.write_stdout never called }
   claim never uses Stdout except [io.write_stdout]
   claim never uses Console except [io.write_stdout]
+
+  // The slips, which read the punch times, play no part in the results sheet.
+  claim if not options.splits { slips.format never called }
 
   empty_courses = read_file(options.courses, text => input.read_courses(text))
   courses = read_file(options.runners, text => input.read_runners(text, empty_courses))

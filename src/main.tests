@@ -1,7 +1,7 @@
 // These tests run the real main on a simulated machine.
 import random { Rng }
 import server/scenarios { CommandResult, run_command, start_command }
-import ./event { max_seconds }
+import ./event { Seconds, max_seconds }
 import ./made_up { courses_csv, made_up_event, runners_csv, timed }
 import ./model { expected_sheet }
 import ./model_slips { expected_slips }
@@ -173,11 +173,13 @@ test "adding, changing or removing punch times never changes the sheet" with sce
   for edit course in courses {
     for edit runner in course.runners {
       for edit punch in runner.punches {
-        punch.time_of_day = if rng.chance(share_with_times) {
+        time_of_day: Seconds? = if rng.chance(share_with_times) {
           rng.between(0, max_seconds)
         } else {
           none
         }
+
+        punch = Punch(punch.control, time_of_day)
       }
     }
   }

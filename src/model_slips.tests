@@ -1,8 +1,7 @@
 // A slow, plain version of the slips. Like the sheet's model, it mustn't call any of the new
 // program's code.
 import ./event { Control, Course, Punch, Runner }
-import ./model { blamed_positions, clock, heading, is_missing }
-import ./old_ranking { OldRanking }
+import ./model { blamed_positions, clock, heading, is_missing, old_lines }
 
 // `shown` is the Elapsed cell, and `seconds` is its time if it has one.
 type Row { shown: Text, seconds: Int? = none }
@@ -14,7 +13,7 @@ pub fn expected_slips(courses: [Course]) -> Text {
 
 fn course_slips(course: Course) -> Text {
   cards = course.runners.map(runner => card_of(runner, course.controls))
-  lines = OldRanking.rank(course)
+  lines = old_lines(course)
   var text = heading(course)
   for line in lines {
     card = cards.first_where(card => card.runner.name == line.name) else panic("they entered")
@@ -61,7 +60,7 @@ fn row_at(seconds: Int?) -> Row {
 }
 
 fn time_in_run(punch: Punch, runner: Runner) -> Int? {
-  (time, start) = (try punch.time_of_day, try runner.start)
+  (time, start) = (try punch.time_of_day(), try runner.start)
   if time < start { return none }
   if runner.time is some(running) and time > start + running { return none }
   time - start

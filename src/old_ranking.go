@@ -3,20 +3,17 @@ package main
 
 import "club"
 
-func Rank(course Course) []Line {
-	cards := make([]club.Card, len(course.Runners))
-	for i, runner := range course.Runners {
-		cards[i] = club.Card{Name: runner.Name}
-		for _, punch := range runner.Punches {
-			cards[i].Punches = append(cards[i].Punches, int64(punch.Control))
-		}
+func Rank(controls []Int, timeLimit Int, runners []Card) []Line {
+	cards := make([]club.Card, len(runners))
+	for i, runner := range runners {
+		cards[i] = club.Card{Name: runner.Name, Punches: clubCodes(runner.Punches)}
 		if runner.Time != nil {
 			cards[i].Finished = true
 			cards[i].Time = int64(*runner.Time)
 		}
 	}
 
-	clubCourse := club.Course{Controls: clubCodes(course.Controls), TimeLimit: int64(course.TimeLimit)}
+	clubCourse := club.Course{Controls: clubCodes(controls), TimeLimit: int64(timeLimit)}
 	var lines []Line
 	for _, result := range club.Rank(clubCourse, cards) {
 		lines = append(lines, Line{

@@ -1,6 +1,8 @@
 // Compares the new ranking with the real Go module's, on made-up events.
 import random
+import ./event { Course }
 import ./made_up { any_control, made_up_runner }
+import ./model { old_lines }
 import ./results { Results }
 
 fn made_up_course(seed: Int) -> Course {
@@ -32,11 +34,11 @@ fn lines_of(new: Results) -> List<Line> {
 
 test "old and new rankings agree on a made-up event" {
   course = made_up_course(each(0..1000))
-  expect lines_of(results.for_course(course)) == OldRanking.rank(course)
+  expect lines_of(results.for_course(course)) == old_lines(course)
 }
 
 test "old and new rankings agree on any course at all" (course: Course) {
-  expect lines_of(results.for_course(course)) == OldRanking.rank(course)
+  expect lines_of(results.for_course(course)) == old_lines(course)
 }
 
 test "the made-up events have plenty of ties, penalties, detours and mispunches" {

@@ -53,15 +53,15 @@ pub fn for_runner(runner: Runner, controls: [Control], found: [Fault]) -> Timing
 // Returns none unless the punch's time is known to be within the run.
 fn since_start(punch: Punch, runner: Runner) -> Seconds? {
   claim (result is not none)
-    == (punch.time_of_day is some(clock)
+    == (punch.time_of_day() is some(clock)
       and runner.start is some(start)
       and start <= clock
       and (if runner.time is some(time) { clock <= start + time }))
   claim if result is some(seconds) {
-    runner.start is some(start) and punch.time_of_day is some(clock) and start + seconds == clock
+    runner.start is some(start) and punch.time_of_day() is some(clock) and start + seconds == clock
   }
 
-  seconds = (try punch.time_of_day) - (try runner.start)
+  seconds = (try punch.time_of_day()) - (try runner.start)
   if seconds < 0 or (runner.time is some(time) and seconds > time) { none } else { seconds }
 }
 

@@ -1,6 +1,6 @@
 // The course is 31, 32, 33 and 34, and the start is at 1,000.
 fn timing_of(card: [(Control, Seconds?)], time: Seconds? = 500, start: Seconds? = 1000) -> Timing {
-  punches = card.map(((control, time_of_day)) => Punch { control, time_of_day })
+  punches = card.map(((control, time_of_day)) => Punch(control, time_of_day))
   runner = Runner { name: "Ann", start, time, punches }
   controls: List<Control> = [31, 32, 33, 34]
   for_runner(runner, controls, faults.find(controls, runner.codes()))
