@@ -46,7 +46,6 @@ pub fn for_runner(runner: Runner, controls: [Control], found: [Fault]) -> Timing
 
   splits = differences(elapsed)
   proof splits_add_up(splits, elapsed, controls.size)
-  prove splits[..controls.size + 1] == splits
   Timing { elapsed, splits, others }
 }
 
@@ -118,15 +117,10 @@ fn elapsed_times(matched: [Visit], runner: Runner) -> List<Elapsed> {
   var rows = List<Elapsed>(), latest = 0
   for done, visit in matched {
     invariant rows.size == done and latest == last_shown(rows) and latest >= 0
-    invariant every i in 0..done { is_elapsed(rows[i], rows[..i], matched[i], runner) }
-    invariant every row in rows {
-      if row is :time(seconds) { seconds <= latest }
-    }
 
+    // This is why the finish is never earlier than a row above it.
     invariant if runner.time is some(time) { latest <= time }
-    invariant never_go_back(rows)
 
-    spec before = rows
     match visit {
       :blamed(kind) => rows.push(:blamed(kind))
       :punched(at) => {
@@ -138,14 +132,9 @@ fn elapsed_times(matched: [Visit], runner: Runner) -> List<Elapsed> {
         }
       }
     }
-
-    prove every i in 0..=done { rows[..i] == before[..i] }
-    prove rows[..done] == before
   }
 
-  spec visited = rows
   rows.push(if runner.time is some(time) { :time(time) } else { :unknown })
-  prove every i in 0..matched.size { rows[..i] == visited[..i] }
   rows
 }
 

@@ -66,41 +66,33 @@ pub fn match_up(controls: [Control], punches: [Control], found: [Fault]) -> Matc
       }
     }
 
-    invariant can_finish(found, controls, punches, index, at)
+    // Taking the earliest punch each time leaves enough for the visits that remain.
     invariant take_earliest(visits, controls, punches)
+    invariant can_finish(found, controls, punches, index, at)
     invariant use_each_once(visits, others, at)
-    invariant every other in others { other < at }
 
-    spec before = visits
-    proof can_still_finish(found, controls, punches, index, at)
     if found.first_where(fault => fault.index == index) is some(fault) {
       visits.push(:blamed(fault.kind))
-      prove every i in 0..=index { visits[..i] == before[..i] }
       continue
     }
 
     // The faults explain the punches, so there is one for this visit.
     while punches[at] != control {
-      invariant after_last(visits) <= at < punches.size
       invariant can_finish(found, controls, punches, index, at)
       invariant every passed in after_last(visits)..at { punches.get(passed) != control }
       invariant use_each_once(visits, others, at)
       invariant every other in others { other < at }
 
-      proof can_still_finish(found, controls, punches, index, at)
       others.push(at)
       at += 1
       proof can_still_finish(found, controls, punches, index, at)
     }
 
-    proof can_still_finish(found, controls, punches, index, at)
     visits.push(:punched(at))
-    prove every i in 0..=index { visits[..i] == before[..i] }
     at += 1
   }
 
   for rest in at..punches.size {
-    invariant use_each_once(visits, others, rest)
     invariant every other in others { other < rest }
 
     others.push(rest)

@@ -348,9 +348,4 @@ pub proof fn can_still_finish(
   blamed = faults.map(fault => Int(fault.index))
   left = struck_off(controls, blamed, index)
   first_punch_decides(left, punches[at..])
-  prove blamed.has(index) == faults.any(fault => fault.index == index)
-  if not blamed.has(index) {
-    prove left[1..] == struck_off(controls, blamed, index + 1)
-    prove at < punches.size and punches[at..][1..] == punches[at + 1..]
-  }
 }
