@@ -2,7 +2,8 @@
 
 Checks that runners visited their controls in order, ranks the finishers, and tells anyone who
 mispunched which controls were missing or out of order. Time penalties come from the club's older Go
-module, in club/, and are checked before they're used.
+module, in club/, and are checked before they're used. It also prints split slips, which show each
+runner where they lost time.
 
 ## Running it
 Building needs Stet, Go 1.23 or later and a C compiler. Keep out/ together, since it holds the Go
@@ -30,6 +31,24 @@ The sheet ([example/results.txt](example/results.txt)) begins:
 `31 (4th)` is the course's fourth control, whose code is 31. The penalty is two minutes for each
 started minute over the limit.
 
+## Split slips
+`punchcheck --splits COURSES RUNNERS` prints a slip for each runner, in place of the sheet:
+
+    Bo Lind: place =1
+    Leg  Control  Elapsed    Split  Rank    Behind
+      1       31  0:04:00  0:04:00    =1
+      2       32  0:10:00  0:06:00     2  +0:00:30
+      3   finish  0:12:00  0:02:00     3  +0:00:30
+    Other punches: 36 (0:06:15)
+
+Elapsed is the time since the start, and Split is the time for that leg. Rank and Behind compare it
+with everyone on the course who has a split for the leg, placed or not. NOTES.md has the full rules.
+
+Control clocks go wrong, so punch times never affect the results. A slip shows `-` for a time that's
+unknown, outside the run or earlier than one above it. **That can't catch every wrong clock.** A wrong
+time that still fits is shown as if it were right, and skews the splits on both sides of it, and other
+runners' Rank and Behind on those legs. A clock that's fast can also hide the correct times after it.
+
 ## The files
 Both are comma-separated UTF-8, with a header. Controls and punches are numbers with spaces between
 them, and punches are in the order they were made.
@@ -38,19 +57,20 @@ them, and punches are in the order they were made.
     Short,0:45:00,35 33 36 100
 
     runner,course,start,finish,punches
-    Gus Hall,Short,10:01:00,10:33:20,35 33 36 100
+    Gus Hall,Short,10:01:00,10:33:20,35@10:08:15 33@10:16:40 36 100@10:32:55
     Hana Ito,Short,10:03:00,,35 33
 
 Times are H:MM:SS or HH:MM:SS. After midnight, keep counting, as in 24:10:00. Leave the finish empty
-for a runner who didn't finish.
+for a runner who didn't finish. Any punch may have its time of day after an `@`, but a course's control
+may not.
 
 It exits with 1 for a mistake in a file, naming the line, 2 for a wrong argument or a file that can't
 be read, 3 if Go's penalties are rejected or don't arrive, and 4 if the sheet can't be written. If
-the Go code panics, so does the program, with 101 and no sheet.
+the Go code panics, so does the program, with 101 and no sheet. The slips fail in just the same ways.
 
 ## What's proved
 The proofs hold for courses and cards of any length, and whatever Go answers. They're about runs that
-end without a panic. None says that the program can't panic or run out of memory.
+end without a panic. None says that the whole program can't panic, or that it can't run out of memory.
 
 From a course and its runners to their results:
 - There are results if Go gives a plausible answer in time, and otherwise there are none. Go is asked
@@ -67,14 +87,28 @@ From a course and its runners to their results:
 - A control is called missing once for each punch that it's short of. Its other faults are out of
   order, and come first.
 
+From a runner's punches and faults to the numbers for their slip:
+- Each punch is used exactly once, for one visit or among the others, which are in card order.
+- The visits that are blamed are just those that have a fault, each for the same reason. Every other
+  visit gets a punch, which is the earliest of its control after the one last taken.
+- Elapsed times follow the rules in NOTES.md, and a leg has a split just when both its ends have times.
+- No split is negative, and a runner who has one for every leg has splits that add up to their running
+  time.
+- Given the splits for a leg, a rank is one more than the number of better ones, it's tied just when
+  somebody else has the same split, and the gap is to the best.
+- None of those calculations panics. Gathering each leg's splits from the runners, giving each runner
+  their slip and printing it are only tested.
+
 Around that:
+- No code but the slips' can ask for a punch's time once it's been read, and that code doesn't run for
+  the results sheet. That a time doesn't disturb the reading of the file is only tested.
 - Once the runners' file has been cut into rows and accepted, each row's runner is on the course that
   it names, nobody else is added, no name is on a course twice, and the courses are otherwise
   unchanged. Cutting it into rows, reading each cell and telling whether two names are the same are
   only tested.
 - The test for a tie's `=` is true exactly when somebody else has the same place. Printing the mark
   is only tested.
-- No sheet is printed after a file is refused, or after any course's penalties are rejected or late.
+- No sheet or slip is printed after a file is refused, or after any course's penalties are rejected or late.
 - The program can't get Go's penalties except through their check, and never uses Go's ranking.
 
 ## What's checked on every run
@@ -85,10 +119,11 @@ least as fast. It's rejected for nothing else, so penalties that are too small f
 or all zero, would pass.
 
 ## What's only tested
-- The whole way from the two files to the printed sheet, which takes in reading the files, adding up
-  the totals, the layout, and that a good event does get its sheet. All of the output is compared with
-  a plain model's, on 200 made-up events with untidy files and up to 30 controls on a course, and on
-  generated ones.
+- The whole way from the two files to the printed sheet or slips, which takes in reading the files,
+  adding up the totals, the layout, and that a good event does get its sheet. All of the output is
+  compared with a plain model's, on 200 made-up events with untidy files, wrong clocks and up to 30
+  controls on a course, and on generated ones.
+- That the sheet stays the same when punch times are added, changed or removed, on 50 made-up events.
 - Old and new rankings agree on places, ties, penalties and totals, on 1,000 made-up courses full of
   lost and confused runners, and on generated ones. The model's ranking is the old one too.
 - That blaming the latest controls means blaming one that was taken too soon. This is tried for every
@@ -97,4 +132,5 @@ or all zero, would pass.
 - Which mistakes in a file are refused, the messages, and the exit codes. That includes stray quotes,
   on 10,000 damaged files, and names that differ only by spacing or invisible characters.
 - Size. 20,000 runners on one course take under a second. The time grows with the square of a
-  course's finishers, and 100,000 finishers took about half a minute.
+  course's finishers, and 100,000 finishers took about half a minute. Slips for 2,000 runners on 30
+  controls take about a tenth of a second.
