@@ -132,5 +132,5 @@ or all zero, would pass.
 - Which mistakes in a file are refused, the messages, and the exit codes. That includes stray quotes,
   on 10,000 damaged files, and names that differ only by spacing or invisible characters.
 - Size. 20,000 runners on one course take under a second. The time grows with the square of a
-  course's finishers, and 100,000 finishers took about half a minute. Slips for 2,000 runners on 30
+  course's finishers, and 100,000 finishers took about five seconds. Slips for 2,000 runners on 30
   controls take about a tenth of a second.

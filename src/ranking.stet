@@ -32,8 +32,11 @@ pub fn rank(finishers: [Finisher]) -> List<Placing> {
   }
 
   sorted = finishers.sorted_by(finisher => finisher.total())
+
+  // Counting in a list of numbers is much quicker than in one of whole runners.
+  totals = sorted.map(finisher => finisher.total())
   sorted.map(finisher => Placing {
-    place: 1 + sorted.count(other => other.total() < finisher.total()),
+    place: 1 + totals.count(total => total < finisher.total()),
     finisher,
   })
 }
