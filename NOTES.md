@@ -1,9 +1,13 @@
 # Notes
 
 ## Open questions
-- **Should the slip of a runner with no punches say "missing: every control"?** The sheet does, and a
-  slip is to blame what the sheet blames. But the club also asked for such a slip to be only its first
-  line, so that's what is printed. It's the one exception to rule 9.
+- **Should an old punch count on the results sheet?** It does, since times never change the sheet (rule
+  8). So a runner who didn't clear their card can get a place though they missed a control today, which
+  is against the spirit of rule 2. Their slip shows `-` for that visit, and doesn't blame it (rule 9).
+- **Is it right that a visit keeps an old punch when today's comes too late on the card?** The club asked
+  for today's punch. But taking it can leave no punch for a later visit that the sheet accepts, and rule
+  9 forbids blaming that visit. So in just that case, the old punch is taken. On the course `31 32`,
+  with a start at 10:00:00, `31@9:00:00 32@9:05:00 31@10:04:00` has `-` at both controls.
 
 ## Rules that must always hold
 1. If I visited every control in order and finished, I get a place, whatever else I punched.
@@ -17,8 +21,11 @@
 7. The places are the ones that the club's old program gives, ties included.
 8. Adding, changing or removing punch times never changes the results sheet.
 9. Each of my punches is on my slip exactly once, for one visit or among the others, and my slip blames
-   just the visits that the sheet blames.
+   just the visits that the sheet blames. If I have no punches, it's only its first line.
 10. No split is negative, and if I have a split for every leg, they add up to my running time.
+11. If I completed the course today, old punches at the front of my card cost me none of my splits.
+12. If my card has no old punches, each visit that isn't blamed takes the earliest punch of its control
+    after the punch last taken. So my Elapsed, Split and other punches are what they always were.
 
 ## Other rules
 - A control is missing once for each punch that it's short of the course's visits to it. Any other
@@ -59,8 +66,12 @@ On the slips, which `--splits` prints:
 - The first line has the sheet's place, `mispunched` or `did not finish`. A runner with no punches gets
   only that line. Anyone else gets a row for each of the course's visits, and one for the finish.
 - Columns are right-aligned, two spaces apart and sized for that slip, with no trailing spaces.
+- A punch is old if it has a time, the runner has a start, and the time is before that start. Any other
+  punch is today's, even one with no time, at the very second of the start or after the finish.
 - A visit that the sheet blames shows `missing` or `out of order` under Elapsed. Each other visit, in
-  course order, takes the earliest punch of its control after the punch last taken, whatever its time.
+  course order, takes today's earliest punch of its control after the punch last taken. If there's
+  none, or taking it would leave no punch for a later visit that isn't blamed, it takes the earliest
+  old one after the punch last taken.
 - Elapsed is that punch's time less the start. It's `-` if the punch has no time, there's no start, or
   the time is before the start, after the finish or earlier than the last time shown above it. Equal
   times are fine. The finish's is the running time, without penalty, or `-` if there's none.
