@@ -138,6 +138,25 @@ pub fn find(controls: [Control], punches: [Control]) -> List<Fault> {
   faults
 }
 
+// The course from position `from` on, without the visits that have a fault.
+pub spec fn credited_from(faults: [Fault], controls: [Control], from: Int) -> [Control] {
+  struck_off(controls, faults.map(fault => Int(fault.index)), from)
+}
+
+// Returns the controls of the visits that have no fault, in course order.
+pub fn credited(faults: [Fault], controls: [Control]) -> List<Control> {
+  claim result == credited_from(faults, controls, 0)
+
+  var kept = List<Control>()
+  for index, control in controls {
+    invariant kept + credited_from(faults, controls, index) == credited_from(faults, controls, 0)
+
+    if not faults.any(fault => fault.index == index) { kept.push(control) }
+  }
+
+  kept
+}
+
 // Counts each control's punches that aren't credited to a visit.
 fn spare_punches(controls: [Control], punches: [Control], skipped: [Size]) -> Map<Control, Int> {
   claim every code: Control {

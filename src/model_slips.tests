@@ -41,8 +41,15 @@ fn card_of(runner: Runner, controls: [Control]) -> Card {
       continue
     }
 
-    var at = (taken.last() else -1) + 1
-    while codes[at] != control { at += 1 }
+    var choices = List<Int>()
+    for at in (taken.last() else -1) + 1..codes.size {
+      if codes[at] == control { choices.push(at) }
+    }
+
+    at = choices.first_where(
+      choice => not is_old(runner.punches[choice], runner)
+        and has_later_visits(codes[choice + 1..], controls, index, blamed)
+    ) else choices[0]
     taken.push(at)
     seconds = time_in_run(runner.punches[at], runner)
     goes_back = seconds is some(now) and rows.any(row => row.seconds is some(then) and now < then)
@@ -53,6 +60,22 @@ fn card_of(runner: Runner, controls: [Control]) -> Card {
   var others = copy runner.punches
   for at in reverse taken { _ = others.remove(at) }
   Card { runner, rows, others }
+}
+
+fn is_old(punch: Punch, runner: Runner) -> Bool {
+  (some(time), some(start)) = (punch.time_of_day(), runner.start) else return false
+  time < start
+}
+
+// True if `codes` has a punch, in order, for each visit after `index` that isn't blamed.
+fn has_later_visits(codes: [Control], controls: [Control], index: Int, blamed: [Int]) -> Bool {
+  var end = codes.size
+  for later in reverse index + 1..controls.size {
+    if blamed.has(later) { continue }
+    end = codes[..end].find_last_where(code => code == controls[later]) else return false
+  }
+
+  true
 }
 
 fn row_at(seconds: Int?) -> Row {

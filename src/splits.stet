@@ -3,7 +3,7 @@ must only panic explicitly
 
 import ./event { Control, Punch, Runner, Seconds }
 import ./faults { Fault, Kind }
-import ./visits { Visit, blame_only, take_earliest, use_each_once }
+import ./visits { Visit, blame_only, take_earliest, take_preferred, use_each_once }
 
 pub type Elapsed = time(Seconds) | unknown | blamed(Kind)
 
@@ -22,7 +22,10 @@ pub fn for_runner(runner: Runner, controls: [Control], found: [Fault]) -> Timing
   claim any matched: [Visit] {
     any rest: [Size] {
       blame_only(matched, found)
-        and take_earliest(matched, controls, runner.codes())
+        and take_preferred(matched, controls, runner.codes(), which_are_old(runner), found)
+        and (if not which_are_old(runner).has(true) {
+          take_earliest(matched, controls, runner.codes())
+        })
         and use_each_once(matched, rest, runner.punches.size)
         and are_elapsed(result.elapsed, matched, runner)
         and are_others(result.others, rest, runner)
@@ -37,7 +40,7 @@ pub fn for_runner(runner: Runner, controls: [Control], found: [Fault]) -> Timing
     runner.time is some(time) and result.splits.sum(split => split else 0) == time
   }
 
-  matching = visits.match_up(controls, runner.codes(), found)
+  matching = visits.match_up(controls, runner.codes(), which_are_old(runner), found)
   elapsed = elapsed_times(matching.visits, runner)
   others = matching.others.map(at => Other {
     control: runner.punches[at].control,
@@ -47,6 +50,13 @@ pub fn for_runner(runner: Runner, controls: [Control], found: [Fault]) -> Timing
   splits = differences(elapsed)
   proof splits_add_up(splits, elapsed, controls.size)
   Timing { elapsed, splits, others }
+}
+
+// A punch from before the start is taken to be left over from an earlier run.
+fn which_are_old(runner: Runner) -> List<Bool> {
+  runner.punches.map(
+    punch => punch.time_of_day() is some(clock) and runner.start is some(start) and clock < start
+  )
 }
 
 // Returns none unless the punch's time is known to be within the run.

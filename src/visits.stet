@@ -2,7 +2,8 @@
 must only panic explicitly
 
 import ./event { Control }
-import ./faults { Fault, Kind, can_finish, can_still_finish }
+import ./faults { Fault, Kind, credited_from }
+import ./punches { completes, visited_in_order }
 
 // `at` is a position on the card.
 pub type Visit = punched(at: Size) | blamed(Kind)
@@ -29,6 +30,55 @@ pub spec fn take_earliest(visits: [Visit], controls: [Control], punches: [Contro
   }
 }
 
+// True if the punch `at` is of the first control in `left`, and those after it complete the rest.
+spec fn can_take(at: Int, left: [Control], punches: [Control]) -> Bool {
+  0 <= at < punches.size
+    and left.size > 0
+    and punches[at] == left[0]
+    and visited_in_order(left[1..], punches[at + 1..])
+}
+
+// Of the punches from `from` on that the visit can take, `at` is today's earliest. If they're all
+// old, it's the earliest of those.
+spec fn is_preferred(
+  at: Int,
+  from: Int,
+  left: [Control],
+  punches: [Control],
+  is_old: [Bool],
+) -> Bool {
+  is_old.size == punches.size
+    and 0 <= from <= at
+    and can_take(at, left, punches)
+    and (every earlier in from..at {
+      if punches[earlier] == punches[at] { is_old[earlier] and not is_old[at] }
+    })
+    and (every later in at..punches.size {
+      if is_old[at] and not is_old[later] { not can_take(later, left, punches) }
+    })
+}
+
+// Each visit that has a punch has the preferred one of its control after the punch last taken.
+pub spec fn take_preferred(
+  visits: [Visit],
+  controls: [Control],
+  punches: [Control],
+  is_old: [Bool],
+  found: [Fault],
+) -> Bool {
+  every index, visit in visits {
+    if visit is :punched(at) {
+      is_preferred(
+        at,
+        after_last(visits[..index]),
+        credited_from(found, controls, index),
+        punches,
+        is_old,
+      ) and controls.get(index) == punches[at]
+    }
+  }
+}
+
 // The visits that are blamed are just those with a fault, and for that fault's reason.
 pub spec fn blame_only(visits: [Visit], faults: [Fault]) -> Bool {
   (every fault in faults { visits.get(fault.index) == Visit.blamed(fault.kind) })
@@ -46,15 +96,23 @@ pub spec fn use_each_once(visits: [Visit], others: [Size], size: Int) -> Bool {
   }) and others.is_sorted()
 }
 
-pub fn match_up(controls: [Control], punches: [Control], found: [Fault]) -> Matching {
-  proved require faults.are_right(found, controls, punches)
+// `is_old` says which of the punches were made before the runner's start.
+pub fn match_up(
+  controls: [Control],
+  punches: [Control],
+  is_old: [Bool],
+  found: [Fault],
+) -> Matching {
+  proved require is_old.size == punches.size, faults.are_right(found, controls, punches)
   claim result.visits.size == controls.size
   claim blame_only(result.visits, found)
-  claim take_earliest(result.visits, controls, punches)
+  claim take_preferred(result.visits, controls, punches, is_old, found)
+  claim if not is_old.has(true) { take_earliest(result.visits, controls, punches) }
   claim use_each_once(result.visits, result.others, punches.size)
 
-  var visits = List<Visit>(), others = List<Size>(), at = 0
-  for index, control in controls {
+  credited = faults.credited(found, controls)
+  var visits = List<Visit>(), others = List<Size>(), at = 0, done = 0
+  for index in 0..controls.size {
     invariant visits.size == index and at == after_last(visits) and at <= punches.size
     invariant every fault in found {
       if fault.index < index { visits[fault.index] == :blamed(fault.kind) }
@@ -66,9 +124,11 @@ pub fn match_up(controls: [Control], punches: [Control], found: [Fault]) -> Matc
       }
     }
 
-    // Taking the earliest punch each time leaves enough for the visits that remain.
-    invariant take_earliest(visits, controls, punches)
-    invariant can_finish(found, controls, punches, index, at)
+    // Each choice leaves enough punches for the visits that remain.
+    invariant 0 <= done <= credited.size
+      and credited[done..] == credited_from(found, controls, index)
+    invariant visited_in_order(credited[done..], punches[at..])
+    invariant take_preferred(visits, controls, punches, is_old, found)
     invariant use_each_once(visits, others, at)
 
     if found.first_where(fault => fault.index == index) is some(fault) {
@@ -76,20 +136,17 @@ pub fn match_up(controls: [Control], punches: [Control], found: [Fault]) -> Matc
       continue
     }
 
-    // The faults explain the punches, so there is one for this visit.
-    while punches[at] != control {
-      invariant can_finish(found, controls, punches, index, at)
-      invariant every passed in after_last(visits)..at { punches.get(passed) != control }
-      invariant use_each_once(visits, others, at)
-      invariant every other in others { other < at }
+    chosen = choose(credited[done..], punches, is_old, at)
+    for passed in at..chosen {
+      invariant use_each_once(visits, others, passed)
+      invariant every other in others { other < passed }
 
-      others.push(at)
-      at += 1
-      proof can_still_finish(found, controls, punches, index, at)
+      others.push(passed)
     }
 
-    visits.push(:punched(at))
-    at += 1
+    visits.push(:punched(chosen))
+    at = chosen + 1
+    done += 1
   }
 
   for rest in at..punches.size {
@@ -99,4 +156,25 @@ pub fn match_up(controls: [Control], punches: [Control], found: [Fault]) -> Matc
   }
 
   Matching { visits, others }
+}
+
+// Returns the punch, from `from` on, for the first of the visits that are `left`.
+fn choose(left: [Control], punches: [Control], is_old: [Bool], from: Size) -> Size {
+  proved require is_old.size == punches.size, left.size > 0, from <= punches.size
+  proved require visited_in_order(left, punches[from..])
+  claim is_preferred(result, from, left, punches, is_old)
+
+  var earliest = from
+  while punches[earliest] != left[0] { earliest += 1 }
+  if not is_old[earliest] { return earliest }
+
+  for at in earliest..punches.size {
+    if punches[at] == left[0] and not is_old[at] {
+      // The sheet counts old punches too, and the slip can't blame a visit that the sheet doesn't.
+      // So today's punch is only taken if it leaves one for each later visit.
+      return if completes(left[1..], punches[at + 1..]) { at } else { earliest }
+    }
+  }
+
+  earliest
 }

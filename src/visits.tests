@@ -1,5 +1,7 @@
-fn matched(controls: [Control], punches: [Control]) -> Matching {
-  match_up(controls, punches, faults.find(controls, punches))
+// `old_at` has the positions of the old punches.
+fn matched(controls: [Control], punches: [Control], old_at: [Int] = []) -> Matching {
+  is_old = List.filled_by(punches.size, at => old_at.has(at))
+  match_up(controls, punches, is_old, faults.find(controls, punches))
 }
 
 test "a visit takes the earliest punch after the one last taken" {
@@ -17,6 +19,28 @@ test "a blamed visit takes no punch, even if its control has one" {
 test "the blame goes to the same visit of a repeated control as on the sheet" {
   expect matched([31, 32, 31, 33], [32, 31, 33])
     == Matching { visits: [:blamed(:missing), :punched(0), :punched(1), :punched(2)], others: [] }
+}
+
+test "a visit looks past old punches to today's earliest" {
+  expect matched([31, 32], [31, 32, 31, 31, 32, 32], old_at: [0, 1, 4])
+    == Matching { visits: [:punched(2), :punched(5)], others: [0, 1, 3, 4] }
+}
+
+test "with none from today, it takes the earliest old one" {
+  expect matched([31, 32], [31, 40, 31, 32, 32], old_at: [0, 1, 2, 3])
+    == Matching { visits: [:punched(0), :punched(4)], others: [1, 2, 3] }
+}
+
+test "it keeps an old punch if today's would leave none for a later visit" {
+  expect matched([31, 32, 33], [31, 32, 33, 31, 33], old_at: [0, 1, 2])
+    == Matching { visits: [:punched(0), :punched(1), :punched(4)], others: [2, 3] }
+  expect matched([31, 32, 31], [31, 32, 31], old_at: [0])
+    == Matching { visits: [:punched(0), :punched(1), :punched(2)], others: [] }
+}
+
+test "but a later visit may make do with an old punch, and a blamed one needs none" {
+  expect matched([31, 32, 33], [31, 31, 32], old_at: [0, 2])
+    == Matching { visits: [:punched(1), :punched(2), :blamed(:missing)], others: [0] }
 }
 
 type FewCodes = Int where 31 <= it <= 34
