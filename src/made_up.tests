@@ -64,6 +64,19 @@ pub fn timed(codes: [Control], start: Seconds, time: Seconds, edit rng: Rng) -> 
   punches
 }
 
+// Returns what an earlier run left on the card. That run was often on much the same course.
+pub fn left_over(course: Course, start: Seconds, edit rng: Rng) -> List<Punch> {
+  if start == 0 { return [] }
+
+  var punches = List<Punch>()
+  for control in made_up_runner("", course, edit rng).codes() {
+    time_of_day = if rng.chance(0.2) { start - 1 } else { rng.below(start) }
+    punches.push(Punch(control, time_of_day))
+  }
+
+  punches
+}
+
 // These need quoting, aren't ASCII, or look like another part of the sheet.
 const names: List<Text> = ["Ann Berg", "Lee, Bo", "Cy \"Fox\" Wu", "Åsa Novák", "=2", "Not placed"]
 

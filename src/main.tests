@@ -2,7 +2,7 @@
 import random { Rng }
 import server/scenarios { CommandResult, run_command, start_command }
 import ./event { Seconds, max_seconds }
-import ./made_up { courses_csv, made_up_event, runners_csv, timed }
+import ./made_up { courses_csv, left_over, made_up_event, runners_csv, timed }
 import ./model { expected_sheet }
 import ./model_slips { expected_slips }
 import ./old_penalties { OldPenalties }
@@ -136,6 +136,21 @@ fn check_event(courses: [Course], edit rng: Rng) {
 test "a made-up event goes from its two files to the right sheet and slips" with scenarios {
   var rng = random.new(each(0..200))
   courses = made_up_event(edit rng)
+  check_event(courses, edit rng)
+}
+
+test "so does one where half of the cards weren't cleared" with scenarios {
+  var rng = random.new(each(0..100))
+  var courses = made_up_event(edit rng)
+  for edit course in courses {
+    for at in 0..course.runners.size {
+      if rng.chance(0.5) {
+        front = left_over(course, course.runners[at].start else max_seconds, edit rng)
+        course.runners[at].punches = front + course.runners[at].punches
+      }
+    }
+  }
+
   check_event(courses, edit rng)
 }
 

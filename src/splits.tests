@@ -1,9 +1,11 @@
+import random
+import ./made_up { left_over, made_up_event }
+import ./punches { completes }
+
 // The course is 31, 32, 33 and 34, and the start is at 1,000.
 fn timing_of(card: [(Control, Seconds?)], time: Seconds? = 500, start: Seconds? = 1000) -> Timing {
   punches = card.map(((control, time_of_day)) => Punch(control, time_of_day))
-  runner = Runner { name: "Ann", start, time, punches }
-  controls: List<Control> = [31, 32, 33, 34]
-  for_runner(runner, controls, faults.find(controls, runner.codes()))
+  timing_on([31, 32, 33, 34], Runner { name: "Ann", start, time, punches })
 }
 
 test "times may equal the start, each other and the finish" {
@@ -42,4 +44,35 @@ test "other punches needn't be in order of time, but have to be within the run" 
 test "without a finish no time is too late, and without a start none is known" {
   expect timing_of([(31, 9000)], time: none).splits == [8000, none, none, none, none]
   expect timing_of([(31, 9000)], time: none, start: none).elapsed[0] == :unknown
+}
+
+fn timing_on(controls: [Control], runner: Runner) -> Timing {
+  for_runner(runner, controls, faults.find(controls, runner.codes()))
+}
+
+test "old punches at the front cost a runner who completed the course today none of their splits" {
+  var tried = 0
+  for seed in 0..200 {
+    var rng = random.new(seed)
+    for course in made_up_event(edit rng) {
+      for runner in course.runners {
+        start = runner.start else continue
+        today = runner.punches.filter(punch => (punch.time_of_day() else start) >= start)
+        if not completes(course.controls, today.map(punch => punch.control)) { continue }
+
+        front = left_over(course, start, edit rng)
+        cleared = timing_on(course.controls, runner)
+        expect timing_on(course.controls, Runner { ..runner, punches: front + runner.punches })
+          == Timing {
+            ..cleared,
+            others: front.map(punch => Other { control: punch.control, elapsed: none })
+              + cleared.others,
+          }
+
+        tried += 1
+      }
+    }
+  }
+
+  expect tried >= 500
 }

@@ -26,3 +26,16 @@ timeout 10 "$PROGRAM" --splits courses.csv runners.csv > out
 [ "$(grep -c ' 0:01:00    =1$' out)" = 620 ]
 [ "$(grep -c '^ 10       40  0:26:30  0:02:39  =1481  +0:01:39$' out)" = 20 ]
 [ "$(grep -c '^ 31   finish  1:22:09  0:02:39  =1981  +0:01:39$' out)" = 20 ]
+
+# A whole earlier run at the front of every card adds to the other punches. The slips of those who
+# completed the course today keep their times.
+awk -F, -v OFS=, 'NR > 1 { for (code = 60; code >= 31; code--) $5 = code "@9:00:00 " $5 } 1' \
+  runners.csv > uncleared.csv
+timeout 10 "$PROGRAM" --splits courses.csv uncleared.csv > out
+[ "$(grep -c '^Other punches: 31, 32, .*, 60$' out)" = 1500 ]
+[ "$(grep -c ' 0:01:00    =1$' out)" = 620 ]
+[ "$(grep -c '^ 10       40  0:26:30  0:02:39  =1481  +0:01:39$' out)" = 20 ]
+
+# The sheet accepts the old punch of those who skipped a control, so their first ten visits are old.
+[ "$(grep -c '^ 10       40        -$' out)" = 500 ]
+[ "$(grep -c '^Other punches: 41, .*, 60, 31 (.*, 39 ([0-9:]*)$' out)" = 500 ]
