@@ -95,6 +95,26 @@ pub proof fn earlier_punch_is_harmless(controls: [Control], punches: [Control]) 
   }
 }
 
+// So can any number of them.
+pub proof fn earlier_punches_are_harmless(
+  controls: [Control],
+  punches: [Control],
+  from: Int,
+  later: Int,
+) {
+  require 0 <= from <= later <= punches.size
+  decreases later - from
+  claim if visited_in_order(controls, punches[later..]) {
+    visited_in_order(controls, punches[from..])
+  }
+
+  if from < later {
+    earlier_punches_are_harmless(controls, punches, from + 1, later)
+    earlier_punch_is_harmless(controls, punches[from..])
+    prove punches[from..][1..] == punches[from + 1..]
+  }
+}
+
 // Lets a proof follow a run one punch at a time.
 pub proof fn first_punch_decides(controls: [Control], punches: [Control]) {
   claim visited_in_order(controls, punches)

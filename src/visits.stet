@@ -3,7 +3,7 @@ must only panic explicitly
 
 import ./event { Control }
 import ./faults { Fault, Kind, credited_from }
-import ./punches { completes, visited_in_order }
+import ./punches { completes, earlier_punches_are_harmless, first_punch_decides, visited_in_order }
 
 // `at` is a position on the card.
 pub type Visit = punched(at: Size) | blamed(Kind)
@@ -165,11 +165,33 @@ fn choose(left: [Control], punches: [Control], is_old: [Bool], from: Size) -> Si
   claim is_preferred(result, from, left, punches, is_old)
 
   var earliest = from
-  while punches[earliest] != left[0] { earliest += 1 }
+  proof first_punch_decides(left, punches[earliest..])
+  while punches[earliest] != left[0] {
+    invariant from <= earliest < punches.size and visited_in_order(left, punches[earliest..])
+    invariant every passed in from..earliest { punches[passed] != left[0] }
+
+    proof first_punch_decides(left, punches[earliest..])
+    prove punches[earliest..][1..] == punches[earliest + 1..]
+    earliest += 1
+    proof first_punch_decides(left, punches[earliest..])
+  }
+
+  proof first_punch_decides(left, punches[earliest..])
+  prove punches[earliest..][1..] == punches[earliest + 1..]
+  prove can_take(earliest, left, punches)
   if not is_old[earliest] { return earliest }
 
   for at in earliest..punches.size {
+    invariant every passed in earliest..at { punches[passed] != left[0] or is_old[passed] }
+
     if punches[at] == left[0] and not is_old[at] {
+      // If this one is too late, so is any after it.
+      prove every later in at..punches.size {
+        if can_take(later, left, punches) { can_take(at, left, punches) }
+      } by {
+        earlier_punches_are_harmless(left[1..], punches, at + 1, later + 1)
+      }
+
       // The sheet counts old punches too, and the slip can't blame a visit that the sheet doesn't.
       // So today's punch is only taken if it leaves one for each later visit.
       return if completes(left[1..], punches[at + 1..]) { at } else { earliest }

@@ -307,45 +307,3 @@ proof fn the_rest_are_punched(
   count_struck_off(blamed, controls, control, 0)
   every_visit_needs_a_punch(struck_off(controls, blamed, 0), punches, control)
 }
-
-// True if the punches from `at` on complete the course from `index` on, apart from the faults.
-pub spec fn can_finish(
-  faults: [Fault],
-  controls: [Control],
-  punches: [Control],
-  index: Int,
-  at: Int,
-) -> Bool {
-  0 <= at <= punches.size
-    and visited_in_order(
-      struck_off(controls, faults.map(fault => Int(fault.index)), index),
-      punches[at..],
-    )
-}
-
-// Taking the earliest punch for each visit that isn't blamed never runs out of punches.
-pub proof fn can_still_finish(
-  faults: [Fault],
-  controls: [Control],
-  punches: [Control],
-  index: Int,
-  at: Int,
-) {
-  require 0 <= index < controls.size, can_finish(faults, controls, punches, index, at)
-  claim if faults.any(fault => fault.index == index) {
-    can_finish(faults, controls, punches, index + 1, at)
-  } else {
-    at < punches.size
-      and can_finish(
-        faults,
-        controls,
-        punches,
-        if punches[at] == controls[index] { index + 1 } else { index },
-        at + 1,
-      )
-  }
-
-  blamed = faults.map(fault => Int(fault.index))
-  left = struck_off(controls, blamed, index)
-  first_punch_decides(left, punches[at..])
-}
