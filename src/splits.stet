@@ -3,7 +3,10 @@ must only panic explicitly
 
 import ./event { Control, Punch, Runner, Seconds }
 import ./faults { Fault, Kind }
-import ./visits { Visit, blame_only, take_earliest, take_preferred, use_each_once }
+import ./punches { are_visits }
+import ./visits { are_shifted, Visit, blame_only, take_earliest, take_preferred, use_each_once }
+
+part proofs/splits
 
 pub type Elapsed = time(Seconds) | unknown | blamed(Kind)
 
@@ -52,8 +55,60 @@ pub fn for_runner(runner: Runner, controls: [Control], found: [Fault]) -> Timing
   Timing { elapsed, splits, others }
 }
 
+spec fn is_old(punch: Punch, runner: Runner) -> Bool {
+  (some(time), some(start)) = (punch.time_of_day(), runner.start) else return false
+  time < start
+}
+
+// True if the runner visited every control in order, without the help of an old punch.
+spec fn completed_today(runner: Runner, controls: [Control]) -> Bool {
+  any today: [Int] {
+    are_visits(today, controls, runner.codes())
+      and every at in today { not is_old(runner.punches[at], runner) }
+  }
+}
+
+// True if `uncleared` is the run `cleared`, with `front` old punches put at the front of its card.
+spec fn has_old_front(uncleared: Runner, cleared: Runner, front: Size) -> Bool {
+  uncleared.start == cleared.start
+    and uncleared.time == cleared.time
+    and front <= uncleared.punches.size
+    and uncleared.punches[front..] == cleared.punches
+    and every at in 0..front { is_old(uncleared.punches[at], uncleared) }
+}
+
+// A run that was completed today has no faults and the same times, whether or not the card was
+// cleared.
+pub proof fn old_punches_cost_no_splits(
+  cleared: Runner,
+  uncleared: Runner,
+  controls: [Control],
+  front: Size,
+) {
+  require has_old_front(uncleared, cleared, front), completed_today(cleared, controls)
+  claim faults.are_right([], controls, cleared.codes())
+    and faults.are_right([], controls, uncleared.codes())
+  claim if for_runner(cleared, controls, []) returns before
+      and for_runner(uncleared, controls, []) returns after {
+    after.elapsed == before.elapsed and after.splits == before.splits
+  }
+
+  prove uncleared.codes()[front..] == cleared.codes()
+
+  punches.earlier_punches_are_harmless(controls, uncleared.codes(), 0, front)
+  faults.clean_run_has_none(controls, cleared.codes())
+  faults.clean_run_has_none(controls, uncleared.codes())
+  if for_runner(cleared, controls, []) returns before
+      and for_runner(uncleared, controls, []) returns after {
+    same_elapsed(before.elapsed, after.elapsed, cleared, uncleared, controls, front)
+    prove after.splits == before.splits
+  }
+}
+
 // A punch from before the start is taken to be left over from an earlier run.
 fn which_are_old(runner: Runner) -> List<Bool> {
+  claim result == runner.punches.map(punch => is_old(punch, runner))
+
   runner.punches.map(
     punch => punch.time_of_day() is some(clock) and runner.start is some(start) and clock < start
   )

@@ -3,7 +3,11 @@ must only panic explicitly
 
 import ./event { Control }
 import ./faults { Fault, Kind, credited_from }
-import ./punches { completes, earlier_punches_are_harmless, first_punch_decides, visited_in_order }
+import ./punches {
+  are_visits, completes, earlier_punches_are_harmless, first_punch_decides, visited_in_order,
+}
+
+part proofs/visits
 
 // `at` is a position on the card.
 pub type Visit = punched(at: Size) | blamed(Kind)

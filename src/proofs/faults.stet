@@ -307,3 +307,10 @@ proof fn the_rest_are_punched(
   count_struck_off(blamed, controls, control, 0)
   every_visit_needs_a_punch(struck_off(controls, blamed, 0), punches, control)
 }
+
+pub proof fn all_are_credited(controls: [Control], from: Int) {
+  require 0 <= from <= controls.size
+  claim credited_from([], controls, from) == controls[from..]
+
+  nothing_struck_off(controls, from)
+}

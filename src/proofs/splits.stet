@@ -1,0 +1,78 @@
+// Why visits that take the same punches show the same times.
+part of splits
+
+proof fn same_rows(
+  before: [Elapsed],
+  after: [Elapsed],
+  first: [Visit],
+  second: [Visit],
+  cleared: Runner,
+  uncleared: Runner,
+  front: Size,
+  count: Int,
+) {
+  require has_old_front(uncleared, cleared, front)
+  require are_elapsed(before, first, cleared), are_elapsed(after, second, uncleared)
+  require are_shifted(first, second, front, count)
+  decreases count
+  claim after[..count] == before[..count]
+
+  if count > 0 {
+    same_rows(before, after, first, second, cleared, uncleared, front, count - 1)
+    prove after[count - 1] == before[count - 1]
+  }
+}
+
+// What `for_runner` claims of a run with no faults.
+spec fn follow_from(
+  rows: [Elapsed],
+  matched: [Visit],
+  runner: Runner,
+  controls: [Control],
+) -> Bool {
+  matched.size == controls.size
+    and blame_only(matched, [])
+    and take_preferred(matched, controls, runner.codes(), which_are_old(runner), [])
+    and are_elapsed(rows, matched, runner)
+}
+
+proof fn same_elapsed(
+  before: [Elapsed],
+  after: [Elapsed],
+  cleared: Runner,
+  uncleared: Runner,
+  controls: [Control],
+  front: Size,
+) {
+  require has_old_front(uncleared, cleared, front), completed_today(cleared, controls)
+  require any first: [Visit] { follow_from(before, first, cleared, controls) }
+  require any second: [Visit] { follow_from(after, second, uncleared, controls) }
+  claim after == before
+
+  prove uncleared.codes()[front..] == cleared.codes()
+  prove which_are_old(uncleared)[front..] == which_are_old(cleared)
+  prove every today: [Int] {
+    every first: [Visit] {
+      every second: [Visit] {
+        if are_visits(today, controls, cleared.codes())
+            and (every at in today { not is_old(cleared.punches[at], cleared) })
+            and follow_from(before, first, cleared, controls)
+            and follow_from(after, second, uncleared, controls) {
+          after == before
+        }
+      }
+    }
+  } by {
+    visits.old_front_is_passed_over(
+      first,
+      second,
+      controls,
+      uncleared.codes(),
+      which_are_old(uncleared),
+      front,
+      today,
+      controls.size,
+    )
+    same_rows(before, after, first, second, cleared, uncleared, front, controls.size)
+  }
+}

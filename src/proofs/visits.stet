@@ -1,0 +1,104 @@
+// Why old punches at the front of a card make no difference to a run that was completed today.
+part of visits
+
+// True if the first `count` visits have the same punches, once `front` more are put before them.
+pub spec fn are_shifted(cleared: [Visit], uncleared: [Visit], front: Int, count: Int) -> Bool {
+  0 <= count <= cleared.size and count <= uncleared.size and every i in 0..count {
+    cleared[i] is :punched(at) and uncleared[i] is :punched(moved) and moved == at + front
+  }
+}
+
+// Each of a course's visits in order can be taken, since the later ones complete the rest.
+proof fn can_take_visit(today: [Int], controls: [Control], punches: [Control], index: Int) {
+  require are_visits(today, controls, punches), 0 <= index < controls.size
+  claim can_take(today[index], controls[index..], punches)
+
+  rises(today, controls, punches, index, controls.size - 1)
+  prove are_visits(
+    today[index + 1..].map(at => at - today[index] - 1),
+    controls[index..][1..],
+    punches[today[index] + 1..],
+  )
+}
+
+proof fn rises(today: [Int], controls: [Control], punches: [Control], index: Int, last: Int) {
+  require are_visits(today, controls, punches), 0 <= index <= last < controls.size
+  decreases last
+  claim every later in index + 1..=last { today[index] < today[later] }
+
+  if index < last { rises(today, controls, punches, index, last - 1) }
+}
+
+// If one of today's punches will do for a visit, both cards give it the same one, and no later.
+proof fn same_choice(
+  at: Int,
+  moved: Int,
+  from: Int,
+  start: Int,
+  fresh: Int,
+  left: [Control],
+  punches: [Control],
+  is_old: [Bool],
+  front: Int,
+) {
+  require 0 <= front <= punches.size, is_old.size == punches.size
+  require every i in 0..front { is_old[i] }
+  require is_preferred(at, from, left, punches[front..], is_old[front..])
+  require is_preferred(moved, start, left, punches, is_old)
+  require start == from + front or (start == 0 and from == 0)
+  require from <= fresh, can_take(fresh, left, punches[front..]), not is_old[front..][fresh]
+  claim moved == at + front and at <= fresh
+
+  prove at <= fresh and not is_old[front..][at]
+  prove punches[front..][at + 1..] == punches[at + front + 1..]
+  prove can_take(at + front, left, punches)
+  prove moved <= at + front and not is_old[moved]
+  prove moved >= front
+    and punches[front..][moved - front] == punches[moved]
+    and not is_old[front..][moved - front]
+}
+
+// `today` is one way to complete the course without an old punch, on the card less its `front`.
+pub proof fn old_front_is_passed_over(
+  cleared: [Visit],
+  uncleared: [Visit],
+  controls: [Control],
+  punches: [Control],
+  is_old: [Bool],
+  front: Int,
+  today: [Int],
+  count: Int,
+) {
+  require 0 <= front <= punches.size, is_old.size == punches.size
+  require every i in 0..front { is_old[i] }
+  require are_visits(today, controls, punches[front..])
+  require every at in today { not is_old[front..][at] }
+  require cleared.size == controls.size, blame_only(cleared, [])
+  require uncleared.size == controls.size, blame_only(uncleared, [])
+  require take_preferred(cleared, controls, punches[front..], is_old[front..], [])
+  require take_preferred(uncleared, controls, punches, is_old, [])
+  require 0 <= count <= controls.size
+  decreases count
+  claim are_shifted(cleared, uncleared, front, count)
+  claim if count > 0 { after_last(cleared[..count]) <= today[count - 1] + 1 }
+
+  if count > 0 {
+    index = count - 1
+    old_front_is_passed_over(cleared, uncleared, controls, punches, is_old, front, today, index)
+    faults.all_are_credited(controls, index)
+    can_take_visit(today, controls, punches[front..], index)
+    if cleared[index] is :punched(at) and uncleared[index] is :punched(moved) {
+      same_choice(
+        at,
+        moved,
+        after_last(cleared[..index]),
+        after_last(uncleared[..index]),
+        today[index],
+        controls[index..],
+        punches,
+        is_old,
+        front,
+      )
+    }
+  }
+}
