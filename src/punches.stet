@@ -111,7 +111,6 @@ pub proof fn earlier_punches_are_harmless(
   if from < later {
     earlier_punches_are_harmless(controls, punches, from + 1, later)
     earlier_punch_is_harmless(controls, punches[from..])
-    prove punches[from..][1..] == punches[from + 1..]
   }
 }
 

@@ -93,15 +93,11 @@ pub proof fn old_punches_cost_no_splits(
     after.elapsed == before.elapsed and after.splits == before.splits
   }
 
-  prove uncleared.codes()[front..] == cleared.codes()
-
   punches.earlier_punches_are_harmless(controls, uncleared.codes(), 0, front)
   faults.clean_run_has_none(controls, cleared.codes())
-  faults.clean_run_has_none(controls, uncleared.codes())
   if for_runner(cleared, controls, []) returns before
       and for_runner(uncleared, controls, []) returns after {
     same_elapsed(before.elapsed, after.elapsed, cleared, uncleared, controls, front)
-    prove after.splits == before.splits
   }
 }
 

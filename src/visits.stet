@@ -128,9 +128,10 @@ pub fn match_up(
       }
     }
 
-    // Each choice leaves enough punches for the visits that remain.
     invariant 0 <= done <= credited.size
       and credited[done..] == credited_from(found, controls, index)
+
+    // Each choice leaves enough punches for the visits that remain.
     invariant visited_in_order(credited[done..], punches[at..])
     invariant take_preferred(visits, controls, punches, is_old, found)
     invariant use_each_once(visits, others, at)
@@ -143,7 +144,6 @@ pub fn match_up(
     chosen = choose(credited[done..], punches, is_old, at)
     for passed in at..chosen {
       invariant use_each_once(visits, others, passed)
-      invariant every other in others { other < passed }
 
       others.push(passed)
     }
@@ -169,25 +169,15 @@ fn choose(left: [Control], punches: [Control], is_old: [Bool], from: Size) -> Si
   claim is_preferred(result, from, left, punches, is_old)
 
   var earliest = from
-  proof first_punch_decides(left, punches[earliest..])
   while punches[earliest] != left[0] {
-    invariant from <= earliest < punches.size and visited_in_order(left, punches[earliest..])
-    invariant every passed in from..earliest { punches[passed] != left[0] }
-
     proof first_punch_decides(left, punches[earliest..])
-    prove punches[earliest..][1..] == punches[earliest + 1..]
     earliest += 1
-    proof first_punch_decides(left, punches[earliest..])
   }
 
   proof first_punch_decides(left, punches[earliest..])
-  prove punches[earliest..][1..] == punches[earliest + 1..]
-  prove can_take(earliest, left, punches)
   if not is_old[earliest] { return earliest }
 
   for at in earliest..punches.size {
-    invariant every passed in earliest..at { punches[passed] != left[0] or is_old[passed] }
-
     if punches[at] == left[0] and not is_old[at] {
       // If this one is too late, so is any after it.
       prove every later in at..punches.size {

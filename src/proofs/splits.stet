@@ -19,7 +19,6 @@ proof fn same_rows(
 
   if count > 0 {
     same_rows(before, after, first, second, cleared, uncleared, front, count - 1)
-    prove after[count - 1] == before[count - 1]
   }
 }
 
@@ -50,7 +49,6 @@ proof fn same_elapsed(
   claim after == before
 
   prove uncleared.codes()[front..] == cleared.codes()
-  prove which_are_old(uncleared)[front..] == which_are_old(cleared)
   prove every today: [Int] {
     every first: [Visit] {
       every second: [Visit] {

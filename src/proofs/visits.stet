@@ -13,49 +13,11 @@ proof fn can_take_visit(today: [Int], controls: [Control], punches: [Control], i
   require are_visits(today, controls, punches), 0 <= index < controls.size
   claim can_take(today[index], controls[index..], punches)
 
-  rises(today, controls, punches, index, controls.size - 1)
   prove are_visits(
     today[index + 1..].map(at => at - today[index] - 1),
     controls[index..][1..],
     punches[today[index] + 1..],
   )
-}
-
-proof fn rises(today: [Int], controls: [Control], punches: [Control], index: Int, last: Int) {
-  require are_visits(today, controls, punches), 0 <= index <= last < controls.size
-  decreases last
-  claim every later in index + 1..=last { today[index] < today[later] }
-
-  if index < last { rises(today, controls, punches, index, last - 1) }
-}
-
-// If one of today's punches will do for a visit, both cards give it the same one, and no later.
-proof fn same_choice(
-  at: Int,
-  moved: Int,
-  from: Int,
-  start: Int,
-  fresh: Int,
-  left: [Control],
-  punches: [Control],
-  is_old: [Bool],
-  front: Int,
-) {
-  require 0 <= front <= punches.size, is_old.size == punches.size
-  require every i in 0..front { is_old[i] }
-  require is_preferred(at, from, left, punches[front..], is_old[front..])
-  require is_preferred(moved, start, left, punches, is_old)
-  require start == from + front or (start == 0 and from == 0)
-  require from <= fresh, can_take(fresh, left, punches[front..]), not is_old[front..][fresh]
-  claim moved == at + front and at <= fresh
-
-  prove at <= fresh and not is_old[front..][at]
-  prove punches[front..][at + 1..] == punches[at + front + 1..]
-  prove can_take(at + front, left, punches)
-  prove moved <= at + front and not is_old[moved]
-  prove moved >= front
-    and punches[front..][moved - front] == punches[moved]
-    and not is_old[front..][moved - front]
 }
 
 // `today` is one way to complete the course without an old punch, on the card less its `front`.
@@ -87,18 +49,5 @@ pub proof fn old_front_is_passed_over(
     old_front_is_passed_over(cleared, uncleared, controls, punches, is_old, front, today, index)
     faults.all_are_credited(controls, index)
     can_take_visit(today, controls, punches[front..], index)
-    if cleared[index] is :punched(at) and uncleared[index] is :punched(moved) {
-      same_choice(
-        at,
-        moved,
-        after_last(cleared[..index]),
-        after_last(uncleared[..index]),
-        today[index],
-        controls[index..],
-        punches,
-        is_old,
-        front,
-      )
-    }
   }
 }
