@@ -49,6 +49,23 @@ unknown, outside the run or earlier than one above it. **That can't catch every 
 time that still fits is shown as if it were right, and skews the splits on both sides of it, and other
 runners' Rank and Behind on those legs. A clock that's fast can also hide the correct times after it.
 
+### A card that wasn't cleared
+A punch that's timed before the runner's start is old, and any other is today's. A visit looks past old
+punches and takes today's. The old ones go under `Other punches:`, in card order and without a time.
+With a start at 10:00:00, `31@9:02:10 32@9:15:00 31@10:04:00 32@10:10:00` gives:
+
+    Leg  Control  Elapsed    Split  Rank  Behind
+      1       31  0:04:00  0:04:00     1
+      2       32  0:10:00  0:06:00     1
+      3   finish  0:12:00  0:02:00     1
+    Other punches: 31, 32
+
+**The results sheet still counts old punches,** since it never looks at times. So one can stand in for a
+control that was missed today, and earn a place. A slip blames only what the sheet blames, so that visit
+takes the old punch and shows `-`. So does any visit whose punch from today would leave none for a
+later visit, and today's is then listed among the others. A punch from a clock that's slow enough to
+be before the start looks old too, and a left-over one with no time, or from later in the day, doesn't.
+
 ## The files
 Both are comma-separated UTF-8, with a header. Controls and punches are numbers with spaces between
 them, and punches are in the order they were made.
@@ -90,7 +107,11 @@ From a course and its runners to their results:
 From a runner's punches and faults to the numbers for their slip:
 - Each punch is used exactly once, for one visit or among the others, which are in card order.
 - The visits that are blamed are just those that have a fault, each for the same reason. Every other
-  visit gets a punch, which is the earliest of its control after the one last taken.
+  visit gets a punch of its control, after the one last taken. It's today's earliest, unless there's
+  none or that would leave no punch for a later visit. Then it's the earliest old one.
+- On a card with no old punches, each of those visits gets the earliest, as it always did.
+- If the punches that aren't old complete the course, then old ones at the front of the card change no
+  Elapsed and no Split.
 - Elapsed times follow the rules in NOTES.md, and a leg has a split just when both its ends have times.
 - No split is negative, and a runner who has one for every leg has splits that add up to their running
   time.
@@ -122,7 +143,7 @@ or all zero, would pass.
 - The whole way from the two files to the printed sheet or slips, which takes in reading the files,
   adding up the totals, the layout, and that a good event does get its sheet. All of the output is
   compared with a plain model's, on 200 made-up events with untidy files, wrong clocks and up to 30
-  controls on a course, and on generated ones.
+  controls on a course, on 100 with cards that weren't cleared, and on generated ones.
 - That the sheet stays the same when punch times are added, changed or removed, on 50 made-up events.
 - Old and new rankings agree on places, ties, penalties and totals, on 1,000 made-up courses full of
   lost and confused runners, and on generated ones. The model's ranking is the old one too.
@@ -133,4 +154,4 @@ or all zero, would pass.
   on 10,000 damaged files, and names that differ only by spacing or invisible characters.
 - Size. 20,000 runners on one course take under a second. The time grows with the square of a
   course's finishers, and 100,000 finishers took about five seconds. Slips for 2,000 runners on 30
-  controls take about a tenth of a second.
+  controls take about a tenth of a second, whether or not their cards were cleared.
