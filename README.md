@@ -60,11 +60,13 @@ With a start at 10:00:00, `31@9:02:10 32@9:15:00 31@10:04:00 32@10:10:00` gives:
       3   finish  0:12:00  0:02:00     1
     Other punches: 31, 32
 
-**The results sheet still counts old punches,** since it never looks at times. So one can stand in for a
-control that was missed today, and earn a place. A slip blames only what the sheet blames, so that visit
-takes the old punch and shows `-`. So does any visit whose punch from today would leave none for a
-later visit, and today's is then listed among the others. A punch from a clock that's slow enough to
-be before the start looks old too, and a left-over one with no time, or from later in the day, doesn't.
+**The results sheet still counts old punches,** since it never looks at times. So an old punch can stand
+in for a control that was missed today, and earn a place. A slip blames only what the sheet blames, so
+that visit takes the old punch and shows `-`. So does any visit whose punch from today would leave none
+for a later visit, and today's is then listed among the others.
+
+Only its time marks a punch as old. One from a very slow clock can look old, and a left-over one is taken
+for today's if it has no time, or if the earlier run was later in the day.
 
 ## The files
 Both are comma-separated UTF-8, with a header. Controls and punches are numbers with spaces between
