@@ -91,6 +91,9 @@ the Go code panics, so does the program, with 101 and no sheet. The slips fail i
 The proofs hold for courses and cards of any length, and whatever Go answers. They're about runs that
 end without a panic. None says that the whole program can't panic, or that it can't run out of memory.
 
+They take each runner's running time and list of punched controls as given. Working those out from the
+file is only tested. **Visiting a control means having its punch on the card, even from an earlier run.**
+
 From a course and its runners to their results:
 - There are results if Go gives a plausible answer in time, and otherwise there are none. Go is asked
   once, with the course's limit and the times of those who get a place.
@@ -100,37 +103,40 @@ From a course and its runners to their results:
 - Every runner on the course is in its results once, with a place or without.
 - The faster of two runners is ahead, and equal times share a place. A place is one more than the
   number of runners ahead. Those who tie, and those without a place, keep the order they were given in.
-- Everyone who mispunched has at least one fault, and nobody else has any.
+- A runner has a fault (a visit that's missing or out of order) just when they didn't visit every
+  control in order, whether or not they finished.
 - The faults explain the punches: with those visits struck off the course, the runner completed it.
   No shorter list does that, and of the lists that are as short, theirs blames the latest controls.
-- A control is called missing once for each punch that it's short of. Its other faults are out of
-  order, and come first.
+- If a control has fewer punches than the course has visits to it, the shortfall is called missing.
+  Any other fault at that control is called out of order, and is earlier on the course.
 
 From a runner's punches and faults to the numbers for their slip:
 - Each punch is used exactly once, for one visit or among the others, which are in card order.
-- The visits that are blamed are just those that have a fault, each for the same reason. Every other
-  visit gets a punch of its control, after the one last taken. It's today's earliest, unless there's
-  none or that would leave no punch for a later visit. Then it's the earliest old one.
-- On a card with no old punches, each of those visits gets the earliest, as it always did.
-- If the punches that aren't old complete the course, then old ones at the front of the card change no
-  Elapsed and no Split.
+- A slip blames just the visits that have a fault, and gives the same reasons.
+- Every other visit gets a punch of its control, after the one last taken. It's today's earliest, unless
+  there's none or that would leave no punch for a later visit. Then it's the earliest old one. So on a
+  card with no old punches, it's simply the earliest.
+- If today's punches complete the course, then old ones at the front of the card change no Elapsed and
+  no Split. Old means timed before the start, so this doesn't cover every left-over punch.
 - Elapsed times follow the rules in NOTES.md, and a leg has a split just when both its ends have times.
 - No split is negative, and a runner who has one for every leg has splits that add up to their running
   time.
 - Given the splits for a leg, a rank is one more than the number of better ones, it's tied just when
   somebody else has the same split, and the gap is to the best.
-- None of those calculations panics. Gathering each leg's splits from the runners, giving each runner
-  their slip and printing it are only tested.
+- Those calculations don't panic themselves. That isn't proved of the code that they call, such as the
+  punch check.
+
+Gathering each leg's splits from the runners, giving each runner their slip and printing it are only
+tested.
 
 Around that:
 - No code but the slips' can ask for a punch's time once it's been read, and that code doesn't run for
   the results sheet. That a time doesn't disturb the reading of the file is only tested.
 - Once the runners' file has been cut into rows and accepted, each row's runner is on the course that
   it names, nobody else is added, no name is on a course twice, and the courses are otherwise
-  unchanged. Cutting it into rows, reading each cell and telling whether two names are the same are
-  only tested.
-- The test for a tie's `=` is true exactly when somebody else has the same place. Printing the mark
-  is only tested.
+  unchanged. Cutting it into rows, reading each cell, keeping the runners in the file's order and telling
+  whether two names are the same are only tested.
+- A place counts as tied just when somebody else has the same one. Printing its `=` is only tested.
 - No sheet or slip is printed after a file is refused, or after any course's penalties are rejected or late.
 - The program can't get Go's penalties except through their check, and never uses Go's ranking.
 
