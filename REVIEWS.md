@@ -45,3 +45,77 @@ The course is `31 32 33 34` and the start is 10:00:00. OLD stands for a whole ea
    spelled differently: `Bo` and `Boo`, or the Turkish `Işık` and its capitals, `IŞIK`. Should two rows
    with the same course, start, finish and punches get a warning?
 7. **No running time is too short to believe.** A mistyped finish of 10:00:01 wins in one second.
+
+## 2027-01-06, of 5ea2d4e
+**Two bugs found,** both in reading a file that has a line break inside quotes. This review looked where
+the one above didn't. The courses' file is `A,1:00:00,31 32 33` under its header, unless another is given.
+
+### Bugs, worst first
+1. **Two ditto marks can still give one runner another's run, and lose the other, with no warning.**
+
+       runner,club,course,note,start,finish,punches
+       Ann,OK Ravinen,A,,10:00:00,10:30:00,31 32 33
+       Cy,",A,,10:00:00,10:50:00,31
+       Di,",A,"late
+       entry",10:00:00,10:20:00,31 32 33
+
+   - Right: refuse the file at line 3, as it does when Di's note is on one line. Or else place Di first
+     and Ann second, and say that Cy mispunched, as it does when the club is written out. Rule 2 gives Cy
+     no place, and rules 1 and 6 give Di one. NOTES.md allows other columns, and line breaks in a cell.
+   - Seen: exit 0. Cy, who punched only 31, wins in Di's 0:20:00, and Di is nowhere. So too on the slips.
+   - It also happens with no note, if a row was typed without its empty cells. Under the header
+     `runner,club,course,start,finish,punches`, the rows `Cy,",A` and `Di,",A,10:00:00,10:20:00,31 32 33`
+     make Cy the winner, though he never started. Without the ditto marks, Cy's short row is refused.
+   - It happens to courses too. Here Long gets Short's limit and controls, and Short is gone. So
+     `Ann,Long,10:00:00,10:25:00,31 33` wins Long without visiting 32.
+
+         course,map,limit,note,controls
+         Easy,Hill,0:30:00,,35
+         Long,",1:00:00,,31 32 33
+         Short,",0:30:00,"flat
+         and dry",31 33
+
+2. **A correct file can be refused, for joined rows that it doesn't have.** This one is minor.
+
+       course,limit,controls,"climb
+       (m)",map,note
+       A,1:00:00,31 32 33,80,Hill,"Steep
+       and wet"
+
+   - Right: print the sheet. NOTES.md refuses a row if two of its lines each have enough commas to be a
+     whole row. That takes five here, and the header's lines have three and two.
+   - Seen: exit 1, and `line 1: a quote (") here isn't closed until line 2, which joins rows together`.
+     The same header is accepted if the note is on one line, or if a second course is added on one line.
+   - A runners' file with no rows yet is refused in the same way, under a header such as
+     `runner,course,start,finish,punches,"Card⏎number",club,class,phone,paid`, where ⏎ is a line break.
+
+### What else was tried, with nothing wrong
+- Twenty changed Go penalty functions, in a scratch copy, with the sheet and the slips. Negative, huge,
+  unfair and just-too-large penalties exit with 3, and so does a hang, after 30 s. A panic, an exit or a
+  stack overflow gives 101. None of those prints a sheet. An answer after 26 s is used, and what Go
+  prints stays out of the sheet.
+- README.md's release command. Its program ran through a link, from the PATH, from another folder, with
+  no environment, on one core and 24 times at once. A missing or damaged Go half exits with 2 and says so.
+- Odd arguments, closed standard streams, a reader that waits 45 s, and signals while it's busy or Go
+  hangs. No process was left running.
+- Every course of up to four visits to three controls, with every card of up to five punches and random
+  times: 163,800 runners. The sheet and slips matched a brute-force model byte for byte, spacing included.
+- 1,500 files from Python's CSV writer, with shuffled and extra columns, quotes and line breaks. All were
+  read correctly, but for 72 that were refused as in bug 2.
+
+### For the owner to decide, worst first
+These are as well as the seven above. Each exits with 0 and gives no warning.
+
+1. **A limit of `45:00:00` is believed.** A spreadsheet can make that of a typed `45:00`. Nobody then gets
+   a penalty, and only the heading shows why. Should a limit of many hours get a warning?
+2. **Penalties that are far too small are accepted,** as README.md says. A Go module that gave minutes in
+   place of seconds put `+0:00:20` on the sheet for ten minutes over. Places don't change, but totals do.
+3. **After midnight, only the finish is checked for the 24:10:00 form.** With a start at 23:50:00, a punch
+   at `0:05:00` counts as old and loses its splits. A start at `0:02:00` with a finish at `24:30:00` is a
+   run of 24:28:00.
+4. **A double punch can stand in for a second visit.** On `31 32 31 33`, a runner who skips the loop, with
+   `31@10:05:00 31@10:05:02 33@10:08:00`, is told only of 32, and her split to 33 is ranked with the rest.
+   One who punches 31 twice, takes 32 and never goes back is told that 31 was out of order, not missing.
+   Neither gets a place.
+5. **A line break in a name is printed as `�`,** as in `Ann�Berg`, though names are compared as if it
+   were a space.
