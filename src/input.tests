@@ -2,6 +2,7 @@ import random { Rng }
 import ./made_up { respelled, untimed }
 
 const two_courses = "course,limit,controls\nLong,1:00:00,31 32 31\nShort,0:30:00,33\n"
+const unclosed = `a quote (") here isn't closed; each row must be on one line`
 
 fn courses_from(lines: Str) -> List<Course> { read_courses("course,limit,controls\n{lines}") }
 
@@ -71,6 +72,46 @@ test "two ditto marks can't join one runner's name to another's run" {
     line: 3,
     message: `a quote (") here isn't closed until line 4, which joins rows together`,
   }
+}
+
+test "not even if a row was typed without its empty cells" {
+  text = """
+    runner,club,course,start,finish,punches
+    Cy,",Long
+    Di,",Long,10:00:00,10:20:00,31 32 31
+    """
+
+  expect read_runners(text, read_courses(two_courses)) fails Mistake { line: 2, message: unclosed }
+}
+
+test "or has a note with a line break" {
+  text = """
+    runner,club,course,note,start,finish,punches
+    Ann,OK Ravinen,Long,,10:00:00,10:30:00,31 32 31
+    Cy,",Long,,10:00:00,10:50:00,31
+    Di,",Long,"late
+    entry",10:00:00,10:20:00,31 32 31
+    """
+
+  expect read_runners(text, read_courses(two_courses)) fails Mistake { line: 3, message: unclosed }
+}
+
+test "nor can they give one course another's limit and controls" {
+  text = """
+    course,map,limit,note,controls
+    Easy,Hill,0:30:00,,35
+    Long,",1:00:00,,31 32 33
+    Short,",0:30:00,"flat
+    and dry",31 33
+    """
+
+  expect read_courses(text) fails Mistake { line: 3, message: unclosed }
+}
+
+test "a wrapped heading is refused, whatever is below it" {
+  header = "course,limit,controls,\"climb\n(m)\",map,note\n"
+  rest = each("", "A,1:00:00,31 32 33,80,Hill,Steep\n", "A,1:00:00,31,80,Hill,\"Steep\nand wet\"\n")
+  expect read_courses(header + rest) fails Mistake { line: 1, message: unclosed }
 }
 
 test "nor can they join a row to the header, even if the rest are joined to match" {
