@@ -176,6 +176,91 @@ test "nor do they change the courses" {
   expect found == read_courses(text)
 }
 
+const line_breaks = ["\n", "\r\n", "\r"]
+
+// Adds two columns of notes, anywhere, with ditto marks, inches and line breaks in them. Some rows
+// are typed without their last cells.
+fn typed_by_hand(text: Str, edit rng: Rng) -> Text {
+  var table_rows = text.lines().map(line => line.split(',').map(cell => "{cell}"))
+  for _ in 0..2 {
+    column = rng.between(0, table_rows[0].size)
+    for edit cells in table_rows {
+      wrapped = "\"late{line_breaks[rng.below(line_breaks.size)]}entry\""
+      notes: List<Text> = ["\"", "\"", "\"late", "5\"", wrapped, "\"wet, \"\"very\"\"\""]
+      cells.insert(column, if rng.chance(0.3) { notes[rng.below(notes.size)] } else { "" })
+    }
+  }
+
+  var typed = ""
+  for edit cells in table_rows {
+    if rng.chance(0.2) { cells.truncate(rng.below(cells.size)) }
+    typed += cells.join(",")
+    typed += if rng.chance(0.2) { line_breaks[rng.below(line_breaks.size)] } else { "\n" }
+  }
+
+  typed
+}
+
+// Returns a file for each line below the header that isn't an empty row, with only those two lines.
+fn one_line_files(text: Str) -> List<Text> {
+  lines = text.replace("\r", "\n").lines().map(line => "{line}")
+  filled = lines.filter(line => not line.replace(",", "").is_empty())
+  filled[1..].map(line => "{filled[0]}\n{line}")
+}
+
+test "in a runners' file that's accepted, each line is exactly one runner" {
+  var rng = random.new(each(0..5000))
+  tidy = """
+    runner,course,start,finish,punches
+    Ann,Long,10:00:00,10:30:00,31 32 31
+    Bo,Long,,,
+    Cy,Long,10:02:00,10:50:00,31
+    """
+
+  (text, courses) = (typed_by_hand(tidy, edit rng), read_courses(two_courses))
+  found = read_runners(text, courses) catch _ { return }
+  files = one_line_files(text)
+  expect found[0].runners.size == files.size
+  for at, file in files {
+    expect read_runners(file, courses)[0].runners == [found[0].runners[at]]
+  }
+}
+
+test "in a courses' file that's accepted, each line is exactly one course" {
+  var rng = random.new(each(0..5000))
+  text = typed_by_hand("{two_courses}Easy,0:20:00,34", edit rng)
+  found = read_courses(text) catch _ { return }
+  files = one_line_files(text)
+  expect found.size == files.size
+  for at, file in files { expect read_courses(file) == [found[at]] }
+}
+
+test "a quote that's left open is reported at its line, in any column, whatever follows" (
+  below: Text,
+) {
+  var lines = "note,course,limit,controls,map\n,A,1:00:00,31,Hill\n,,,,\nwet,B,1:00:00,32,".lines()
+    .map(line => line.split(',').map(cell => "{cell}"))
+  for at in 0..lines.size {
+    for column in 0..5 {
+      var top = copy lines[..at + 1]
+      top[at][column].insert(0, "\"")
+      text = top.map(cells => cells.join(",")).join("\n")
+      mistake = Mistake { line: at + 1, message: unclosed }
+      expect mistake_in(text) == mistake
+      for line_break in line_breaks {
+        for closing in ["", "\"", "\"\""] {
+          expect mistake_in("{text}{line_break}{closing}\n{below}") == mistake
+        }
+      }
+    }
+  }
+}
+
+fn mistake_in(courses: Str) -> Mistake? {
+  _ = read_courses(courses) catch mistake { return mistake }
+  none
+}
+
 test "a run may go past midnight" {
   expect runners_from("Ann,Long,23:50:00,24:10:00,")[0].runners[0].time == 1200
 }
