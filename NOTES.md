@@ -26,6 +26,8 @@
 11. If I completed the course today, old punches at the front of my card cost me none of my splits.
 12. If my card has no old punches, each visit that isn't blamed takes the earliest punch of its control
     after the punch last taken. So my Elapsed, Split and other punches are what they always were.
+13. In a file that's accepted, each line below the header, empty rows aside, is exactly one runner or
+    course.
 
 ## Other rules
 - A control is missing once for each punch that it's short of the course's visits to it. Any other
@@ -40,8 +42,8 @@
 - Columns may be in any order. Other columns are ignored, and so are rows with only spaces and commas,
   even above the header.
 - A column that's read may appear only once, and a row that isn't empty needs as many cells as the header.
-- A quoted cell may have line breaks. But a row is refused if two of its lines each have enough commas
-  to be a whole row, since that's how rows look when stray quotes, such as ditto marks, have joined them.
+- A cell's opening quote that isn't closed on its own line is a mistake at that line, in any column and
+  whatever follows. A CR with no LF counts as a line break inside quotes, and is a mistake outside them.
 - A name may be on a course only once, so that a card that's read twice can't take two places. The
   same name may be on two courses.
 - A finish has to be after its start. Courses need different names, and at least one control each.

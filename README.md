@@ -79,6 +79,10 @@ them, and punches are in the order they were made.
     Gus Hall,Short,10:01:00,10:33:20,35@10:08:15 33@10:16:40 36 100@10:32:55
     Hana Ito,Short,10:03:00,,35 33
 
+**Every row is one line, the header too.** A cell in quotes may have commas and doubled quotes, but no
+line break, since a file can't show whether that was meant or two ditto marks have joined their rows.
+So a wrapped note, name or heading is refused.
+
 Times are H:MM:SS or HH:MM:SS. After midnight, keep counting, as in 24:10:00. Leave the finish empty
 for a runner who didn't finish. Any punch may have its time of day after an `@`, but a course's control
 may not.

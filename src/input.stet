@@ -115,50 +115,48 @@ type Row { line: Int, cells: Map<Text, Text> }
 
 // Returns these columns of each row below the header, trimmed.
 fn rows(text: Str, columns: [Str]) -> List<Row> {
-  var reader = csv.reader(text, ',')
-  header = if next_filled_row(edit reader) { reader.row } else { List<Text>() }
-  header_line = reader.line
-  refuse_joined_rows(header, header_line, header.size)
+  lines = text.lines()
+  (header, header_line) = find_header(lines)
   headings = header.map(cell => names.key(cell))
   positions = columns.map(column => position_of(column, headings, header_line))
 
-  var found = List<Row>(), has_one_line_row = false
-  while next_filled_row(edit reader) {
-    refuse_joined_rows(reader.row, reader.line, header.size)
-    if reader.row.size != header.size { fail csv_mistake(reader.line, :wrong_cell_count) }
-    if not reader.row.any(cell => cell.has('\n')) { has_one_line_row = true }
+  var found = List<Row>()
+  for at in header_line..lines.size {
+    line = at + 1
+    row = cells_on(lines[at], line)
+    if is_empty_row(row) { continue }
+    if row.size != header.size { fail csv_mistake(line, :wrong_cell_count) }
     var cells = Map<Text, Text>()
-    for at, column in columns { cells[column] = unicode.trim(reader.row[positions[at]]) }
-    found.push(Row { line: reader.line, cells })
+    for i, column in columns { cells[column] = unicode.trim(row[positions[i]]) }
+    found.push(Row { line, cells })
   }
 
-  // A row that's joined to the header can make it wider. Only a row on one line rules that out.
-  if not has_one_line_row { refuse_joined_rows(header, header_line, columns.size) }
   found
 }
 
-// Moves to the next row that has something in it, or returns false if there's none.
-fn next_filled_row(edit reader: csv.Reader) -> Bool {
-  loop {
-    has_row = reader.next() catch e { fail csv_mistake(e.line, e.kind) }
-    if not has_row { return false }
-    if not reader.row.all(cell => cell.is_blank()) { return true }
+// Returns the first row that has something in it, and its line. If there's none, it has no cells.
+fn find_header(lines: [Str]) -> (List<Text>, Int) {
+  var line = 1
+  for at, text in lines {
+    if text.is_empty() { continue }
+    line = at + 1
+    row = cells_on(text, line)
+    if not is_empty_row(row) { return (row, line) }
   }
+
+  ([], line)
 }
 
-// Two stray quotes, such as ditto marks, turn all that's between them into one cell, and the row
-// may still have the right number of cells. A cell may have line breaks of its own, so the sign of
-// this is that more than one of the row's lines has enough commas for a row of `width` cells.
-fn refuse_joined_rows(cells: [Text], first_line: Int, width: Int) {
-  row = cells.join(",")
-  lines = row.split('\n').list()
-  if lines.count(line => line.count(",") + 1 >= width) > 1 {
-    last_line = first_line + lines.size - 1
-    fail Mistake {
-      line: first_line,
-      message: "a quote (\") here isn't closed until line {last_line}, which joins rows together",
-    }
-  }
+fn is_empty_row(cells: [Text]) -> Bool { cells.all(cell => cell.is_blank()) }
+
+// Each line is read by itself, so that stray quotes, such as ditto marks, can't join two rows.
+fn cells_on(text: Str, line: Int) -> List<Text> {
+  // A CR alone looks like a line break too, so no quote may reach across one.
+  (before_cr, after_cr) = text.cut('\r')
+  var reader = csv.reader_with_blank_lines(before_cr, ',')
+  _ = reader.next() catch e { fail csv_mistake(line, e.kind) }
+  if after_cr is not none { fail csv_mistake(line, :bare_cr) }
+  reader.row
 }
 
 // Columns that aren't read may share a heading, which `csv.named_reader` would refuse.
@@ -169,7 +167,12 @@ fn position_of(column: Str, headings: [Text], line: Int) -> Int {
 }
 
 fn csv_mistake(line: Int, kind: csv.ErrorKind) -> Mistake {
-  Mistake { line, message: "{kind.message()}" }
+  message: Text = match kind {
+    :unclosed_quote => `a quote (") here isn't closed; each row must be on one line`
+    else => "{kind.message()}"
+  }
+
+  Mistake { line, message }
 }
 
 fn Row.mistake(self, message: Str) -> Mistake { Mistake { line: @line, message } }

@@ -68,10 +68,7 @@ test "two ditto marks can't join one runner's name to another's run" {
     Di,",Long,10:00:00,10:20:00,31 32 31
     """
 
-  expect read_runners(text, read_courses(two_courses)) fails Mistake {
-    line: 3,
-    message: `a quote (") here isn't closed until line 4, which joins rows together`,
-  }
+  expect read_runners(text, read_courses(two_courses)) fails Mistake { line: 3, message: unclosed }
 }
 
 test "not even if a row was typed without its empty cells" {
@@ -117,22 +114,31 @@ test "a wrapped heading is refused, whatever is below it" {
 test "nor can they join a row to the header, even if the rest are joined to match" {
   joined = "course,limit,controls,\"climb\nLong\",1:00:00,31,80 m\n"
   rest = each("", "Short,0:30:00,33,\"\nEasy\",0:20:00,34,\n")
-  expect read_courses(joined + rest) fails Mistake {
-    line: 1,
-    message: `a quote (") here isn't closed until line 2, which joins rows together`,
-  }
+  expect read_courses(joined + rest) fails Mistake { line: 1, message: unclosed }
 }
 
-test "a quoted note may have commas and line breaks, in the first column or the last" {
-  note = "\"Hilly, wet, steep\nand long, so bring water,\na whistle, and a map\""
+test "a quoted note may have commas and doubled quotes, in the first column or the last" {
+  note = `"Hilly, wet, ""steep"" and long, so bring water, a whistle, and a map"`
   expected = courses_from("A,1:00:00,31")
   expect read_courses("course,limit,controls,note\nA,1:00:00,31,{note}") == expected
   expect read_courses("note,course,limit,controls\n{note},A,1:00:00,31") == expected
 }
 
-test "a heading may have a line break too" {
-  expect read_courses("course,limit,controls,\"climb\n(m)\",map,scale\nA,1:00:00,31,80,Hill,10000")
-    == courses_from("A,1:00:00,31")
+test "but it may not have line breaks" {
+  note = "\"Hilly, wet, steep\nand long, so bring water,\na whistle, and a map\""
+  text = each(
+    "course,limit,controls,note\nA,1:00:00,31,{note}",
+    "note,course,limit,controls\n{note},A,1:00:00,31",
+  )
+
+  expect read_courses(text) fails Mistake { line: 2, message: unclosed }
+}
+
+test "other misplaced quotes, and a CR alone, have their own messages" {
+  expect mistake_in("{two_courses}A 5\",1:00:00,31") == csv_mistake(4, :bare_quote)
+  expect mistake_in("{two_courses}\"A\" 5,1:00:00,31") == csv_mistake(4, :text_after_quote)
+  expect mistake_in("{two_courses}A,1:00:00,31\r{each("", "\r\n", "B,1:00:00,32")}")
+    == csv_mistake(4, :bare_cr)
 }
 
 // Shuffles the columns, and puts a quote before or after a few of the cells.

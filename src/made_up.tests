@@ -133,7 +133,7 @@ pub fn runners_csv(courses: [Course], edit rng: Rng) -> Text {
         ""
       },
       card_of(runner.punches, edit rng),
-      "OK Ravinen,\nLund",
+      "OK Ravinen, Lund",
     ])
   }
 

@@ -430,6 +430,8 @@ test "a runner who finished with no punches gets only the first line" {
 }
 
 test "a name can't forge a line or control the terminal" {
-  name = "\"A\n1\u{200e} B\x1b[2J\""
-  expect slips_of("{name},1:00:00,31", "{name},{name},,,").count("A\u{fffd}1 B\u{fffd}[2J") == 2
+  name = "A\n1\u{200e} B\x1b[2J"
+  runner = Runner { name, time: none, punches: [] }
+  course = Course { name, time_limit: 3600, controls: [31], runners: [runner] }
+  expect format(course, results.for_course(course)).count("A\u{fffd}1 B\u{fffd}[2J") == 2
 }
