@@ -124,6 +124,47 @@ test "lost output is reported" with scenarios {
   })
 }
 
+const four_controls = "course,limit,controls\nA,1:00:00,31 32 33 34\n"
+
+// Bo runs the course properly.
+fn ann_and_bo(finish: Str, punches: Str) -> Text {
+  """
+    runner,course,start,finish,punches
+    Ann,A,10:00:00,{finish},{punches}
+    Bo,A,10:00:00,10:25:00,31@10:05:00 32@10:10:00 33@10:15:00 34@10:20:00
+    """
+}
+
+const about_ann =
+  "punchcheck: warning: A: the result of Ann depends on punches from before the start\n"
+
+test "a win with no punch from today stands, but the organizer is warned" with scenarios {
+  runners = ann_and_bo("10:05:00", "31@9:00:00 32@9:05:00 33@9:10:00 34@9:15:00")
+  stdout = """
+    A: 4 controls, time limit 1:00:00
+
+    Place  Runner     Time  Penalty    Total
+        1  Ann     0:05:00           0:05:00
+        2  Bo      0:25:00           0:25:00
+
+    """
+
+  with_files(four_controls, runners, () => {
+    expect run_command("courses runners") == CommandResult { stdout, stderr: about_ann }
+  })
+}
+
+test "there's a warning too if old punches put the blame on another control" with scenarios {
+  mode = each(modes)
+  runners = ann_and_bo("", "32@9:05:00 33@9:10:00 34@9:15:00 31@10:03:00 32@10:07:00")
+  with_files(four_controls, runners, () => {
+    outcome = run_command("{mode}courses runners")
+    expect outcome.stdout.contains("out of order") and not outcome.stdout.contains("missing")
+    expect outcome.exit_code == 0
+    expect outcome.stderr == about_ann
+  })
+}
+
 // Writes the event's two files, and compares all that the program prints with the model's.
 fn check_event(courses: [Course], edit rng: Rng) {
   (sheet_text, slips_text) = (expected_sheet(courses), expected_slips(courses))
