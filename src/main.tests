@@ -5,6 +5,7 @@ import ./event { Seconds, max_seconds }
 import ./made_up { courses_csv, left_over, made_up_event, runners_csv, timed }
 import ./model { expected_sheet }
 import ./model_slips { expected_slips }
+import ./model_warnings { expected_warnings }
 import ./old_penalties { OldPenalties }
 
 const courses_file = "course,limit,controls\nLong,1:00:00,31 32\nShort,0:30:00,33\n"
@@ -168,9 +169,10 @@ test "there's a warning too if old punches put the blame on another control" wit
 // Writes the event's two files, and compares all that the program prints with the model's.
 fn check_event(courses: [Course], edit rng: Rng) {
   (sheet_text, slips_text) = (expected_sheet(courses), expected_slips(courses))
+  stderr = expected_warnings(courses)
   with_files(courses_csv(courses, edit rng), runners_csv(courses, edit rng), () => {
-    expect run_command("courses runners") == CommandResult { stdout: sheet_text }
-    expect run_command("--splits courses runners") == CommandResult { stdout: slips_text }
+    expect run_command("courses runners") == CommandResult { stdout: sheet_text, stderr }
+    expect run_command("--splits courses runners") == CommandResult { stdout: slips_text, stderr }
   })
 }
 
@@ -240,8 +242,9 @@ test "adding, changing or removing punch times never changes the sheet" with sce
     }
   }
 
+  stderr = expected_warnings(courses)
   with_files(courses_csv(courses, edit rng), runners_csv(courses, edit rng), () => {
-    expect run_command("courses runners") == CommandResult { stdout }
+    expect run_command("courses runners") == CommandResult { stdout, stderr }
   })
 }
 

@@ -62,7 +62,7 @@ fn card_of(runner: Runner, controls: [Control]) -> Card {
   Card { runner, rows, others }
 }
 
-fn is_old(punch: Punch, runner: Runner) -> Bool {
+pub fn is_old(punch: Punch, runner: Runner) -> Bool {
   (some(time), some(start)) = (punch.time_of_day(), runner.start) else return false
   time < start
 }
