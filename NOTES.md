@@ -1,13 +1,7 @@
 # Notes
 
 ## Open questions
-- **Should an old punch count on the results sheet?** It does, since times never change the sheet (rule
-  8). So a runner who didn't clear their card can get a place though they missed a control today, which
-  is against the spirit of rule 2. Their slip shows `-` for that visit, and doesn't blame it (rule 9).
-- **Is it right that a visit keeps an old punch when today's comes too late on the card?** The club asked
-  for today's punch. But taking it can leave no punch for a later visit that the sheet accepts, and rule
-  9 forbids blaming that visit. So in just that case, the old punch is taken. On the course `31 32`,
-  with a start at 10:00:00, `31@9:00:00 32@9:05:00 31@10:04:00` has `-` at both controls.
+None.
 
 ## Rules that must always hold
 1. If I visited every control in order and finished, I get a place, whatever else I punched.
@@ -28,6 +22,7 @@
     after the punch last taken. So my Elapsed, Split and other punches are what they always were.
 13. In a file that's accepted, each line below the header, empty rows aside, is exactly one runner or
     course.
+14. If I get a place that today's punches alone wouldn't earn, the organizer is warned.
 
 ## Other rules
 - A control is missing once for each punch that it's short of the course's visits to it. Any other
@@ -60,6 +55,16 @@
   that runner a mispunch, with no warning.
 - A punch with a bad or empty time or code is a mistake in the file, and so is a time on a course's
   control. Punches are in their order on the card, whatever their times.
+- A punch is old if it has a time, the runner has a start, and the time is before that start. Any other
+  punch is today's, even one with no time, at the very second of the start or after the finish.
+- An old punch counts on the sheet like any other, since a slow clock must never cost a place.
+
+Warnings:
+- A runner, placed or not, gets one just when leaving out their old punches would change which visits
+  are missing or which are out of order.
+- They go to standard error, one to a line, with or without `--splits`, after all the output has been
+  written. The exit code stays 0, and a run that fails gives only its failure.
+- They come course by course, with the runners in the file's order. Names are printed as on the sheet.
 
 On the slips, which `--splits` prints:
 - They fail whenever the sheet would, with the same message and exit code.
@@ -68,12 +73,11 @@ On the slips, which `--splits` prints:
 - The first line has the sheet's place, `mispunched` or `did not finish`. A runner with no punches gets
   only that line. Anyone else gets a row for each of the course's visits, and one for the finish.
 - Columns are right-aligned, two spaces apart and sized for that slip, with no trailing spaces.
-- A punch is old if it has a time, the runner has a start, and the time is before that start. Any other
-  punch is today's, even one with no time, at the very second of the start or after the finish.
 - A visit that the sheet blames shows `missing` or `out of order` under Elapsed. Each other visit, in
   course order, takes today's earliest punch of its control after the punch last taken. If there's
   none, or taking it would leave no punch for a later visit that isn't blamed, it takes the earliest
-  old one after the punch last taken.
+  old one after the punch last taken. So on the course `31 32`, with a start at 10:00:00,
+  `31@9:00:00 32@9:05:00 31@10:04:00` has `-` at both controls.
 - Elapsed is that punch's time less the start. It's `-` if the punch has no time, there's no start, or
   the time is before the start, after the finish or earlier than the last time shown above it. Equal
   times are fine. The finish's is the running time, without penalty, or `-` if there's none.

@@ -61,12 +61,22 @@ With a start at 10:00:00, `31@9:02:10 32@9:15:00 31@10:04:00 32@10:10:00` gives:
     Other punches: 31, 32
 
 **The results sheet still counts old punches,** since it never looks at times. So an old punch can stand
-in for a control that was missed today, and earn a place. A slip blames only what the sheet blames, so
-that visit takes the old punch and shows `-`. So does any visit whose punch from today would leave none
-for a later visit, and today's is then listed among the others.
+in for a control that was missed today, and earn a place, though with a warning (see below). A slip
+blames only what the sheet blames, so that visit takes the old punch and shows `-`. So does any visit
+whose punch from today would leave none for a later visit, and today's is then listed among the others.
 
 Only its time marks a punch as old. One from a very slow clock can look old, and a left-over one is taken
 for today's if it has no time, or if the earlier run was later in the day.
+
+## Warnings
+Read these before handing out prizes. They go to standard error once the sheet or the slips have been
+written, course by course. They change no result, and the exit code is still 0.
+
+    punchcheck: warning: A: the result of Ann depends on punches from before the start
+
+Without Ann's old punches, different visits would be missing or out of order. If she has a place,
+today's punches alone wouldn't have earned it. Her card may not have been cleared, or a control's clock
+may be slow.
 
 ## The files
 Both are comma-separated UTF-8, with a header. Controls and punches are numbers with spaces between

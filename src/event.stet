@@ -24,4 +24,9 @@ pub data Runner { name: Text, start: Seconds? = none, time: Seconds?, punches: L
 // The controls that were punched, in their order on the card.
 pub fn Runner.codes(self) -> List<Control> { @punches.map(punch => punch.control) }
 
+// A punch from before the start is taken to be left over from an earlier run.
+pub fn Runner.is_old(self, punch: Punch) -> Bool {
+  punch.time_of_day() is some(clock) and @start is some(start) and clock < start
+}
+
 pub data Course { name: Text, time_limit: Seconds, controls: List<Control>, runners: List<Runner> }

@@ -13,13 +13,14 @@ import ./results
 import ./sheet
 import ./slips
 import ./times
+import ./warnings
 
 // Go's penalties can only be had through their check, and its ranking is only for the tests.
 claim never uses OldPenalties except [penalties.calculate]
 claim never uses OldRanking
 
-// Only the slips read a punch's time, so a wrong clock can't change the results sheet.
-claim never uses Punch.time_of_day except [slips.format]
+// Only the slips and the warnings read a punch's time, so a wrong clock can't change the sheet.
+claim never uses Punch.time_of_day except [slips.format, warnings.for_course]
 
 // Checks an orienteering event's punches, and prints the results.
 data Options {
@@ -81,6 +82,10 @@ fn run(options: Options) {
   // The slips, which read the punch times, play no part in the results sheet.
   claim if not options.splits { slips.format never called }
 
+  // Nor do the warnings, which aren't worked out until all of the output has been written.
+  claim before warnings.for_course(_) { io.write_stdout returned _ }
+  claim before io.write_stdout(_) { warnings.for_course never called }
+
   empty_courses = read_file(options.courses, text => input.read_courses(text))
   courses = read_file(options.runners, text => input.read_runners(text, empty_courses))
 
@@ -88,6 +93,10 @@ fn run(options: Options) {
   sheets = courses.map(course => course_sheet(course, options.splits))
   io.write_stdout(sheets.join("\n\n")) catch e {
     fail Failure { problem: :output_lost, message: "the sheet is incomplete: {e}" }
+  }
+
+  for course in courses {
+    for warning in warnings.for_course(course) { io.print_error("punchcheck: warning: {warning}") }
   }
 }
 

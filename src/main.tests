@@ -166,6 +166,26 @@ test "there's a warning too if old punches put the blame on another control" wit
   })
 }
 
+test "a run that fails gives only its failure" with scenarios {
+  mode = each(modes)
+  courses = "{four_controls}B,1:00:00,31\n"
+  with_files(courses, ann_and_bo("", "31@9:00:00"), () => {
+    OldPenalties.calculate.answer_next(:ok([0]))
+    OldPenalties.calculate.answer_next(:timed_out)
+    expect run_command("{mode}courses runners") == refusal(3, "B: the Go module didn't answer")
+  })
+}
+
+test "even if it's only the output that's lost" with scenarios {
+  mode = each(modes)
+  with_files(four_controls, ann_and_bo("", "31@9:00:00"), () => {
+    process = start_command("{mode}courses runners")
+    process.close_output()
+    expect process.wait_for_exit(1m) == 4
+    expect process.stderr().lines().size == 1
+  })
+}
+
 // Writes the event's two files, and compares all that the program prints with the model's.
 fn check_event(courses: [Course], edit rng: Rng) {
   (sheet_text, slips_text) = (expected_sheet(courses), expected_slips(courses))

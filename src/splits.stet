@@ -101,13 +101,10 @@ pub proof fn old_punches_cost_no_splits(
   }
 }
 
-// A punch from before the start is taken to be left over from an earlier run.
 fn which_are_old(runner: Runner) -> List<Bool> {
   claim result == runner.punches.map(punch => is_old(punch, runner))
 
-  runner.punches.map(
-    punch => punch.time_of_day() is some(clock) and runner.start is some(start) and clock < start
-  )
+  runner.punches.map(punch => runner.is_old(punch))
 }
 
 // Returns none unless the punch's time is known to be within the run.
