@@ -166,6 +166,48 @@ test "there's a warning too if old punches put the blame on another control" wit
   })
 }
 
+test "a limit of ten hours or more is used, with a warning before its runners'" with scenarios {
+  courses = "course,limit,controls\nA,45:00:00,31 32\nB,9:59:59,31\nC,10:00:00,32\n"
+  runners = """
+    runner,course,start,finish,punches
+    Ann,A,10:00:00,10:50:00,31@9:59:59 32@10:40:00
+    Bo,A,10:00:00,10:30:00,31@9:00:00 31@10:10:00 32@10:20:00
+    Cy,A,10:00:00,10:20:00,31@10:05:00 32@9:10:00
+    """
+
+  stdout = """
+    A: 2 controls, time limit 45:00:00
+
+    Place  Runner     Time  Penalty    Total
+        1  Cy      0:20:00           0:20:00
+        2  Bo      0:30:00           0:30:00
+        3  Ann     0:50:00           0:50:00
+
+
+    B: 1 control, time limit 9:59:59
+
+    Nobody completed this course.
+
+
+    C: 1 control, time limit 10:00:00
+
+    Nobody completed this course.
+
+    """
+
+  stderr = """
+    punchcheck: warning: A: the time limit is 45:00:00; write 45 minutes as 0:45:00
+    punchcheck: warning: A: the result of Ann depends on punches from before the start
+    punchcheck: warning: A: the result of Cy depends on punches from before the start
+    punchcheck: warning: C: the time limit is 10:00:00; write 45 minutes as 0:45:00
+
+    """
+
+  with_files(courses, runners, () => {
+    expect run_command("courses runners") == CommandResult { stdout, stderr }
+  })
+}
+
 test "a run that fails gives only its failure" with scenarios {
   mode = each(modes)
   courses = "{four_controls}B,1:00:00,31\n"
