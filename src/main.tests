@@ -259,6 +259,17 @@ test "so does one where half of the cards weren't cleared" with scenarios {
   check_event(courses, edit rng)
 }
 
+test "so does one with limits of many hours" with scenarios {
+  var rng = random.new(each(0..50))
+  var courses = made_up_event(edit rng)
+  for edit course in courses {
+    limits = [10 * 3600 - 1, 10 * 3600, max_seconds, rng.between(0, max_seconds)]
+    course.time_limit = limits[rng.below(limits.size)]
+  }
+
+  check_event(courses, edit rng)
+}
+
 // This reaches the ends of the ranges of times and codes. Only what input.stet refuses is mended: a
 // name that's empty or used twice, a course with no controls, a run that took no time, and a finish
 // that has no start or is too late to write.
