@@ -62,9 +62,11 @@ None.
 Warnings:
 - A runner, placed or not, gets one just when leaving out their old punches would change which visits
   are missing or which are out of order.
+- A limit of 10:00:00 or more gets one, even on a course with no runners. It's still used as written.
 - They go to standard error, one to a line, with or without `--splits`, after all the output has been
   written. The exit code stays 0, and a run that fails gives only its failure.
-- They come course by course, with the runners in the file's order. Names are printed as on the sheet.
+- They come course by course, the limit first, then the runners in the file's order. Names are printed
+  as on the sheet.
 
 On the slips, which `--splits` prints:
 - They fail whenever the sheet would, with the same message and exit code.

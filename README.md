@@ -78,6 +78,11 @@ Without Ann's old punches, different visits would be missing or out of order. If
 today's punches alone wouldn't have earned it. Her card may not have been cleared, or a control's clock
 may be slow.
 
+    punchcheck: warning: A: the time limit is 45:00:00; write 45 minutes as 0:45:00
+
+A spreadsheet can make `45:00:00` of a typed `45:00`, and then nobody gets a penalty. Any limit of
+10:00:00 or more gets this warning, ahead of its runners', and is used as written.
+
 ## The files
 Both are comma-separated UTF-8, with a header. Controls and punches are numbers with spaces between
 them, and punches are in the order they were made.
