@@ -75,6 +75,32 @@ test "with --splits, there are slips in place of the sheet" with scenarios {
   })
 }
 
+test "a tab in a pasted name is printed as a space" with scenarios {
+  runners = """
+    runner,course,start,finish,punches
+    Cy\tWu,Long Hard,10:00:00,10:20:00,31 32
+    "Berg, Ann ""Flash\"\"",Long Hard,10:00:00,10:25:00,"31 32"
+    Di \t Ek,Long Hard,10:00:00,10:30:00,31
+    """
+
+  stdout = """
+    Long Hard: 2 controls, time limit 1:00:00
+
+    Place  Runner                Time  Penalty    Total
+        1  Cy Wu              0:20:00           0:20:00
+        2  Berg, Ann "Flash"  0:25:00           0:25:00
+
+    Not placed
+      Di Ek mispunched (0:30:00)
+        missing: 32 (2nd)
+
+    """
+
+  with_files("course,limit,controls\nLong\tHard,1:00:00,31 32\n", runners, () => {
+    expect run_command("courses runners") == CommandResult { stdout }
+  })
+}
+
 // The slips fail whenever the sheet does.
 const modes = ["", "--splits "]
 
