@@ -186,6 +186,29 @@ pub fn respelled(name: Str, edit rng: Rng) -> Text {
   if rng.chance(0.3) { text.upper_ascii() } else { text }
 }
 
+// All of Unicode's white space, but for LF and CR, which a file can't have in a name.
+const white_space = " \t\u{b}\u{c}\u{85}\u{a0}\u{1680}\u{2000}\u{2001}\u{2002}\u{2003}\u{2004}"
+  + "\u{2005}\u{2006}\u{2007}\u{2008}\u{2009}\u{200a}\u{2028}\u{2029}\u{202f}\u{205f}\u{3000}"
+
+// Makes each space a run of any white space. Some runs have an invisible mark inside them.
+pub fn respaced(name: Str, edit rng: Rng) -> Text {
+  (choices, marks) = (white_space.char_list(), ['\u{200e}', '\u{200b}', '\u{feff}', '\u{ad}'])
+  var text = ""
+  for letter in name.chars {
+    if letter != ' ' {
+      text.push_char(letter)
+      continue
+    }
+
+    for at in 0..rng.between(1, 3) {
+      if at > 0 and rng.chance(0.2) { text.push_char(marks[rng.below(marks.size)]) }
+      text.push_char(choices[rng.below(choices.size)])
+    }
+  }
+
+  text
+}
+
 fn in_any_spelling(name: Str, edit rng: Rng) -> Text {
   if rng.chance(0.3) { respelled(name, edit rng) } else { name }
 }

@@ -2,7 +2,7 @@
 import random { Rng }
 import server/scenarios { CommandResult, run_command, start_command }
 import ./event { Seconds, max_seconds }
-import ./made_up { courses_csv, left_over, made_up_event, runners_csv, timed }
+import ./made_up { courses_csv, left_over, made_up_event, respaced, runners_csv, timed }
 import ./model { expected_sheet }
 import ./model_slips { expected_slips }
 import ./model_warnings { expected_warnings }
@@ -254,11 +254,13 @@ test "even if it's only the output that's lost" with scenarios {
   })
 }
 
-// Writes the event's two files, and compares all that the program prints with the model's.
-fn check_event(courses: [Course], edit rng: Rng) {
+fn check_event(courses: [Course], edit rng: Rng) { check_printed_as(courses, courses, edit rng) }
+
+// Writes the two files for `typed`, and compares all that's printed with the model's for `courses`.
+fn check_printed_as(typed: [Course], courses: [Course], edit rng: Rng) {
   (sheet_text, slips_text) = (expected_sheet(courses), expected_slips(courses))
   stderr = expected_warnings(courses)
-  with_files(courses_csv(courses, edit rng), runners_csv(courses, edit rng), () => {
+  with_files(courses_csv(typed, edit rng), runners_csv(typed, edit rng), () => {
     expect run_command("courses runners") == CommandResult { stdout: sheet_text, stderr }
     expect run_command("--splits courses runners") == CommandResult { stdout: slips_text, stderr }
   })
@@ -320,6 +322,18 @@ test "so does an event with any times and codes at all" (drawn: List<Course>, se
   }
 
   check_event(courses, edit rng)
+}
+
+test "however names are spaced, the sheet, the slips and the warnings are the same" with scenarios {
+  var rng = random.new(each(0..50))
+  courses = made_up_event(edit rng)
+  var typed = copy courses
+  for edit course in typed {
+    course.name = respaced(course.name, edit rng)
+    for edit runner in course.runners { runner.name = respaced(runner.name, edit rng) }
+  }
+
+  check_printed_as(typed, courses, edit rng)
 }
 
 test "adding, changing or removing punch times never changes the sheet" with scenarios {
