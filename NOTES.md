@@ -34,6 +34,8 @@ None.
 - Runners who tie, and those without a place, are listed in the file's order. So are the courses.
 - Names and column headings are compared without case, outer spaces or invisible characters, and any
   run of spaces inside one counts as a single space. A name needs something that can be seen.
+- Each run of white space inside a runner's or course's name is printed as one space, even if invisible
+  characters are inside the run. Other control characters are printed as `�`.
 - Columns may be in any order. Other columns are ignored, and so are rows with only spaces and commas,
   even above the header.
 - A column that's read may appear only once, and a row that isn't empty needs as many cells as the header.

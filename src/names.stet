@@ -13,7 +13,10 @@ pub fn key(name: Str) -> Text {
 // ordinary in Hebrew and Arabic names, so they're left out, and not shown as damage.
 pub fn printable(name: Str) -> Text {
   unmarked = without(name, character => character is '\u{200e}' | '\u{200f}' | '\u{61c}')
-  printf.replace_control_chars(unmarked)
+  words = unicode.words(unmarked).map(word => printf.replace_control_chars(word))
+
+  // As in `key`, a run of white space is one space, even with invisible characters inside it.
+  words.filter(word => not word.chars.all(unicode.is_default_ignorable)).join(" ")
 }
 
 fn without(text: Str, is_unwanted: fn(Char) -> Bool) -> Text {

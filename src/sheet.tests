@@ -56,7 +56,7 @@ test "a name can't forge a line or control the terminal" {
     name,
   )
 
-  expect text.count("A\u{fffd}1 B\u{fffd}[2J") == 3
+  expect text.count("A 1 B\u{fffd}[2J") == 3
 }
 
 test "a direction mark doesn't spoil the name of a runner without a place" {

@@ -433,5 +433,5 @@ test "a name can't forge a line or control the terminal" {
   name = "A\n1\u{200e} B\x1b[2J"
   runner = Runner { name, time: none, punches: [] }
   course = Course { name, time_limit: 3600, controls: [31], runners: [runner] }
-  expect format(course, results.for_course(course)).count("A\u{fffd}1 B\u{fffd}[2J") == 2
+  expect format(course, results.for_course(course)).count("A 1 B\u{fffd}[2J") == 2
 }
