@@ -9,6 +9,13 @@ pub data Mistake { line: Int, message: Text }
 
 // Returns the courses in the file's order, with no runners yet.
 pub fn read_courses(text: Str) -> List<Course> {
+  // Each row is one course.
+  claim if succeeds {
+    rows(text, ["course", "limit", "controls"]) returns entries
+      and result.size == entries.size
+      and every at in 0..result.size { result[at].name == entries[at].cell("course") }
+  }
+
   var courses = List<Course>(), taken = Set<Text>()
   for row in rows(text, ["course", "limit", "controls"]) {
     name = row.name("course")
@@ -115,6 +122,28 @@ type Row { line: Int, cells: Map<Text, Text> }
 
 // Returns these columns of each row below the header, trimmed.
 fn rows(text: Str, columns: [Str]) -> List<Row> {
+  // There's one for each line below the header that isn't an empty row, in the file's order.
+  claim if succeeds and find_header(text.lines()) returns top {
+    every at in top.1..text.lines().size {
+      cells_on(text.lines()[at], at + 1) returns cells
+        and (is_empty_row(cells) or any row in result { row.line == at + 1 })
+    }
+  }
+
+  claim if succeeds {
+    every i in 1..result.size { result[i - 1].line < result[i].line }
+  }
+
+  // There are no others, and each has only its own line's cells.
+  claim if succeeds and find_header(text.lines()) returns top {
+    every row in result {
+      top.1 < row.line <= text.lines().size
+        and cells_on(text.lines()[row.line - 1], row.line) returns cells
+        and not is_empty_row(cells)
+        and are_from(row.cells, cells)
+    }
+  }
+
   lines = text.lines()
   (header, header_line) = find_header(lines)
   headings = header.map(cell => names.key(cell))
@@ -122,20 +151,45 @@ fn rows(text: Str, columns: [Str]) -> List<Row> {
 
   var found = List<Row>()
   for at in header_line..lines.size {
+    invariant every done in header_line..at {
+      cells_on(lines[done], done + 1) returns all
+        and (is_empty_row(all) or any entry in found { entry.line == done + 1 })
+    }
+
+    invariant every entry in found {
+      header_line < entry.line <= at
+        and cells_on(lines[entry.line - 1], entry.line) returns all
+        and not is_empty_row(all)
+        and are_from(entry.cells, all)
+    }
+
     line = at + 1
     row = cells_on(lines[at], line)
     if is_empty_row(row) { continue }
     if row.size != header.size { fail csv_mistake(line, :wrong_cell_count) }
     var cells = Map<Text, Text>()
-    for i, column in columns { cells[column] = unicode.trim(row[positions[i]]) }
+    for i, column in columns {
+      invariant are_from(cells, row)
+
+      cells[column] = unicode.trim(row[positions[i]])
+    }
+
     found.push(Row { line, cells })
   }
 
   found
 }
 
+spec fn are_from(chosen: Map<Text, Text>, cells: [Text]) -> Bool {
+  every _, value in chosen {
+    any cell in cells { value == unicode.trim(cell) }
+  }
+}
+
 // Returns the first row that has something in it, and its line. If there's none, it has no cells.
 fn find_header(lines: [Str]) -> (List<Text>, Int) {
+  claim if succeeds { result.1 >= 1 }
+
   var line = 1
   for at, text in lines {
     if text.is_empty() { continue }

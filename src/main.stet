@@ -86,6 +86,9 @@ fn run(options: Options) {
   claim before warnings.for_course(_) { io.write_stdout returned _ }
   claim before io.write_stdout(_) { warnings.for_course never called }
 
+  // A run that fails gives no warnings.
+  claim if fails { io.print_error never called }
+
   empty_courses = read_file(options.courses, text => input.read_courses(text))
   courses = read_file(options.runners, text => input.read_runners(text, empty_courses))
 

@@ -55,7 +55,7 @@ pub fn for_runner(runner: Runner, controls: [Control], found: [Fault]) -> Timing
   Timing { elapsed, splits, others }
 }
 
-spec fn is_old(punch: Punch, runner: Runner) -> Bool {
+pub spec fn is_old(punch: Punch, runner: Runner) -> Bool {
   (some(time), some(start)) = (punch.time_of_day(), runner.start) else return false
   time < start
 }
