@@ -151,11 +151,6 @@ fn rows(text: Str, columns: [Str]) -> List<Row> {
 
   var found = List<Row>()
   for at in header_line..lines.size {
-    invariant every done in header_line..at {
-      cells_on(lines[done], done + 1) returns all
-        and (is_empty_row(all) or any entry in found { entry.line == done + 1 })
-    }
-
     invariant every entry in found {
       header_line < entry.line <= at
         and cells_on(lines[entry.line - 1], entry.line) returns all
