@@ -30,3 +30,8 @@ test "but those that only turn a missing visit into one that's out of order do" 
 test "so do those that only move the blame" {
   expect is_warned("10:00:00,10:30:00,31@9:00:00 33 32 31")
 }
+
+test "a clock that's an hour slow gets a warning, and one that's an hour fast doesn't" {
+  expect is_warned("10:00:00,10:20:00,31@9:04:00 32@10:08:00 33@11:12:00")
+  expect not is_warned("10:00:00,10:20:00,31@10:04:00 32@10:08:00 33@11:12:00")
+}

@@ -31,7 +31,7 @@ timeout 10 "$PROGRAM" --splits courses.csv runners.csv > out
 # completed the course today keep their times.
 awk -F, -v OFS=, 'NR > 1 { for (code = 60; code >= 31; code--) $5 = code "@9:00:00 " $5 } 1' \
   runners.csv > uncleared.csv
-timeout 10 "$PROGRAM" --splits courses.csv uncleared.csv > out
+timeout 10 "$PROGRAM" --splits courses.csv uncleared.csv > out 2> err
 [ "$(grep -c '^Other punches: 31, 32, .*, 60$' out)" = 1500 ]
 [ "$(grep -c ' 0:01:00    =1$' out)" = 620 ]
 [ "$(grep -c '^ 10       40  0:26:30  0:02:39  =1481  +0:01:39$' out)" = 20 ]
@@ -39,3 +39,10 @@ timeout 10 "$PROGRAM" --splits courses.csv uncleared.csv > out
 # The sheet accepts the old punch of those who skipped a control, so their first ten visits are old.
 [ "$(grep -c '^ 10       40        -$' out)" = 500 ]
 [ "$(grep -c '^Other punches: 41, .*, 60, 31 (.*, 39 ([0-9:]*)$' out)" = 500 ]
+
+# The organizer is warned about just those runners, in the file's order.
+awk 'BEGIN {
+  for (n = 1; n < 2000; n += 4) {
+    print "punchcheck: warning: Long: the result of R" n " depends on punches from before the start"
+  }
+}' | diff - err
