@@ -54,7 +54,7 @@ None.
 - Runners are known only by name. So a card that's entered twice takes two places if its name is
   misspelled once.
 - A file needn't end with a line break. So one that's cut off in its last runner's punches can make
-  that runner a mispunch, with no warning.
+  that runner a mispunch, and one that's cut off in a course's controls shortens it, with no warning.
 - A punch with a bad or empty time or code is a mistake in the file, and so is a time on a course's
   control. Punches are in their order on the card, whatever their times.
 - A punch is old if it has a time, the runner has a start, and the time is before that start. Any other

@@ -98,9 +98,16 @@ them, and punches are in the order they were made.
 line break, since a file can't show whether that was meant or two ditto marks have joined their rows.
 So a wrapped note, name or heading is refused.
 
-Times are H:MM:SS or HH:MM:SS. After midnight, keep counting, as in 24:10:00. Leave the finish empty
-for a runner who didn't finish. Any punch may have its time of day after an `@`, but a course's control
-may not.
+Times are H:MM:SS or HH:MM:SS. Leave the finish empty for a runner who didn't finish. Any punch may have
+its time of day after an `@`, but a course's control may not.
+
+**After midnight, keep counting, as in 24:10:00.** Starts and punches need that form too, though only a
+finish is refused without it. With a start at 23:50:00, a punch at `0:05:00` counts as old. A start at
+`0:02:00` with a finish at `24:30:00` is a run of 24:28:00.
+
+**A file that's cut short may still be accepted,** with no warning. In the courses' file that can shorten
+a course, so that a runner who missed its last controls gets a place. In the runners' file it can lose
+runners, or make the last one a mispunch.
 
 It exits with 1 for a mistake in a file, naming the line, 2 for a wrong argument or a file that can't
 be read, 3 if Go's penalties are rejected or don't arrive, and 4 if the sheet can't be written. If
@@ -148,15 +155,27 @@ From a runner's punches and faults to the numbers for their slip:
 Gathering each leg's splits from the runners, giving each runner their slip and printing it are only
 tested.
 
+From a course and its runners to its list of warnings:
+- It has one for a limit of 10:00:00 or more, and then one for each runner whose faults would be
+  different without their old punches, in the runners' order. It has no others.
+- Anyone whose card completes the course, though today's punches alone don't, has a warning.
+
+The warnings' wording, and that each one is printed, are only tested.
+
 Around that:
-- No code but the slips' can ask for a punch's time once it's been read, and that code doesn't run for
-  the results sheet. That a time doesn't disturb the reading of the file is only tested.
+- No code but the slips' and the warnings' can ask for a punch's time once it's been read. The slips'
+  doesn't run for the results sheet, and the warnings' doesn't run until all the output has been written.
+  That a time doesn't disturb the reading of the file is only tested.
+- In a file that's accepted, each line below the header, empty rows aside, is exactly one row, whose
+  cells all come from that line. Each row of the courses' file is one course. Finding the header, cutting
+  a line into cells, telling whether it's empty and refusing a CR that has no LF are only tested.
 - Once the runners' file has been cut into rows and accepted, each row's runner is on the course that
   it names, nobody else is added, no name is on a course twice, and the courses are otherwise
-  unchanged. Cutting it into rows, reading each cell, keeping the runners in the file's order and telling
-  whether two names are the same are only tested.
+  unchanged. Reading each cell, keeping the runners in the file's order and telling whether two names are
+  the same are only tested.
 - A place counts as tied just when somebody else has the same one. Printing its `=` is only tested.
 - No sheet or slip is printed after a file is refused, or after any course's penalties are rejected or late.
+- A run that fails prints no warnings.
 - The program can't get Go's penalties except through their check, and never uses Go's ranking.
 
 ## What's checked on every run
@@ -168,17 +187,18 @@ or all zero, would pass.
 
 ## What's only tested
 - The whole way from the two files to the printed sheet or slips, which takes in reading the files,
-  adding up the totals, the layout, and that a good event does get its sheet. All of the output is
-  compared with a plain model's, on 200 made-up events with untidy files, wrong clocks and up to 30
-  controls on a course, on 100 with cards that weren't cleared, and on generated ones.
+  adding up the totals, the layout, and that a good event does get its sheet. All of the output and the
+  warnings are compared with a plain model's, on 200 made-up events with untidy files, wrong clocks and
+  up to 30 controls on a course, on 100 with cards that weren't cleared, on 50 with long limits, on 50
+  with every kind of white space in their names, and on generated ones.
 - That the sheet stays the same when punch times are added, changed or removed, on 50 made-up events.
 - Old and new rankings agree on places, ties, penalties and totals, on 1,000 made-up courses full of
   lost and confused runners, and on generated ones. The model's ranking is the old one too.
 - That blaming the latest controls means blaming one that was taken too soon. This is tried for every
   move of one control on a course of 30.
 - The Go module itself, that its own penalties pass the check, and the code that passes values to it.
-- Which mistakes in a file are refused, the messages, and the exit codes. That includes stray quotes,
-  on 10,000 damaged files, and names that differ only by spacing or invisible characters.
+- Which mistakes in a file are refused, the messages, and the exit codes. That includes stray quotes and
+  line breaks, on 20,000 damaged files, and names that differ only by spacing or invisible characters.
 - Size. 20,000 runners on one course take under a second. The time grows with the square of a
   course's finishers, and 100,000 finishers took about five seconds. Slips for 2,000 runners on 30
   controls take about a tenth of a second, whether or not their cards were cleared.
