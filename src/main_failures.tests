@@ -23,6 +23,53 @@ test "so does a bad punch time, with its line" with scenarios {
   })
 }
 
+const three_controls = "course,limit,controls\nA,1:00:00,31 32 33\n"
+
+// Checks that the sheet and the slips are both refused, for this mistake in a file.
+fn check_refused(courses: Str, runners: Str, message: Str) {
+  mode = each(modes)
+  with_files(courses, runners, () => {
+    expect run_command("{mode}courses runners") == refusal(1, message)
+  })
+}
+
+test "a runner who is entered twice is named as on their second row" with scenarios {
+  runners = """
+    runner,course,start,finish,punches
+    Ann Berg,A,10:00:00,10:20:00,31 32 33
+
+    ANN BERG,a,10:00:00,10:20:00,31 32 33
+    """
+
+  message = "runners, line 4: ANN BERG is on a twice; if they're two people, tell their names apart"
+  check_refused(three_controls, runners, message)
+}
+
+test "a short row is reported ahead of a mistake in a cell above it" with scenarios {
+  runners = """
+    runner,course,start,finish,punches
+    Ann,B,10:00:00,10:20:00,31 32 33
+    Bo,A,10:00:00,10:25:00
+    """
+
+  message = "runners, line 3: a row has a different number of cells than the header"
+  check_refused(three_controls, runners, message)
+}
+
+test "a finish with no start is reported ahead of a bad punch in its row" with scenarios {
+  runners = """
+    runner,course,start,finish,punches
+    Ann,A,,,31
+    Bo,A,,10:25:00,31 x 33
+    """
+
+  check_refused(three_controls, runners, `runners, line 3: the start "" isn't H:MM:SS`)
+}
+
+test "a file with only empty rows is refused at the last line with anything on it" with scenarios {
+  check_refused("\n\n,,\n\n", runners_file, "courses, line 3: there's no course column")
+}
+
 test "a bad penalty on one course stops the whole sheet" with scenarios {
   mode = each(modes)
   OldPenalties.calculate.answer_next(:ok([]))
