@@ -1,20 +1,14 @@
 import random { Rng }
 import ./made_up { respelled, untimed }
+import ./tidy_files { event_from, on_two_courses, two_courses, with_course_header }
 
-const two_courses = "course,limit,controls\nLong,1:00:00,31 32 31\nShort,0:30:00,33\n"
 const unclosed = `a quote (") here isn't closed; each row must be on one line`
-
-fn courses_from(lines: Str) -> List<Course> { read_courses("course,limit,controls\n{lines}") }
-
-fn runners_from(lines: Str) -> List<Course> {
-  read_runners("runner,course,start,finish,punches\n{lines}", read_courses(two_courses))
-}
 
 test "runners are put on their courses" {
   ann = Runner { name: "Lee, Ann", start: 36000, time: 2705, punches: untimed([31, 99, 32]) }
   bo = Runner { name: "Bo", start: 36000, time: none, punches: untimed([33]) }
   cy = Runner { name: "Cy", time: none, punches: [] }
-  expect runners_from(
+  expect on_two_courses(
     "Bo,Short,10:00:00,,33\n\"Lee, Ann\",Long,10:00:00,10:45:05,31 99 32\nCy,Short,,,"
   )
     == [
@@ -27,7 +21,7 @@ test "a spreadsheet's habits are accepted" {
   expect read_courses(
     "\u{feff}Controls, Course ,Climb,LIMIT\r\n 031  32 , Long ,80,01:00:00\r\n,,,\r\n"
   ) == [Course { name: "Long", time_limit: 3600, controls: [31, 32], runners: [] }]
-  expect runners_from("Ann, LONG ,,,")[0].runners.size == 1
+  expect on_two_courses("Ann, LONG ,,,")[0].runners.size == 1
 }
 
 test "an empty row is ignored, wherever it is and however many cells it has" {
@@ -39,7 +33,7 @@ test "an empty row is ignored, wherever it is and however many cells it has" {
 
 test "other columns may share a heading, but one that's read may not" {
   expect read_courses("note,course,limit,controls,Note,note\nx,A,1:00:00,31,y,z")
-    == courses_from("A,1:00:00,31")
+    == event_from("A,1:00:00,31")
   expect read_courses("course,limit,controls,Limit\nA,1:00:00,31,2:00:00") fails Mistake {
     line: 1,
     message: "two columns have the same name",
@@ -54,7 +48,7 @@ test "a mistake in the header is reported with the header's line" {
 }
 
 test "a row with too few cells is a mistake" {
-  expect runners_from("Ann,Long,10:00:00,10:30:00") fails Mistake {
+  expect on_two_courses("Ann,Long,10:00:00,10:30:00") fails Mistake {
     line: 2,
     message: "a row has a different number of cells than the header",
   }
@@ -68,7 +62,7 @@ test "two ditto marks can't join one runner's name to another's run" {
     Di,",Long,10:00:00,10:20:00,31 32 31
     """
 
-  expect read_runners(text, read_courses(two_courses)) fails Mistake { line: 3, message: unclosed }
+  expect read_runners(text, event_from(two_courses)) fails Mistake { line: 3, message: unclosed }
 }
 
 test "not even if a row was typed without its empty cells" {
@@ -78,7 +72,7 @@ test "not even if a row was typed without its empty cells" {
     Di,",Long,10:00:00,10:20:00,31 32 31
     """
 
-  expect read_runners(text, read_courses(two_courses)) fails Mistake { line: 2, message: unclosed }
+  expect read_runners(text, event_from(two_courses)) fails Mistake { line: 2, message: unclosed }
 }
 
 test "or has a note with a line break" {
@@ -90,7 +84,7 @@ test "or has a note with a line break" {
     entry",10:00:00,10:20:00,31 32 31
     """
 
-  expect read_runners(text, read_courses(two_courses)) fails Mistake { line: 3, message: unclosed }
+  expect read_runners(text, event_from(two_courses)) fails Mistake { line: 3, message: unclosed }
 }
 
 test "nor can they give one course another's limit and controls" {
@@ -119,7 +113,7 @@ test "nor can they join a row to the header, even if the rest are joined to matc
 
 test "a quoted note may have commas and doubled quotes, in the first column or the last" {
   note = `"Hilly, wet, ""steep"" and long, so bring water, a whistle, and a map"`
-  expected = courses_from("A,1:00:00,31")
+  expected = event_from("A,1:00:00,31")
   expect read_courses("course,limit,controls,note\nA,1:00:00,31,{note}") == expected
   expect read_courses("note,course,limit,controls\n{note},A,1:00:00,31") == expected
 }
@@ -135,9 +129,10 @@ test "but it may not have line breaks" {
 }
 
 test "other misplaced quotes, and a CR alone, have their own messages" {
-  expect mistake_in("{two_courses}A 5\",1:00:00,31") == csv_mistake(4, :bare_quote)
-  expect mistake_in("{two_courses}\"A\" 5,1:00:00,31") == csv_mistake(4, :text_after_quote)
-  expect mistake_in("{two_courses}A,1:00:00,31\r{each("", "\r\n", "B,1:00:00,32")}")
+  above = with_course_header("{two_courses}\n")
+  expect mistake_in("{above}A 5\",1:00:00,31") == csv_mistake(4, :bare_quote)
+  expect mistake_in("{above}\"A\" 5,1:00:00,31") == csv_mistake(4, :text_after_quote)
+  expect mistake_in("{above}A,1:00:00,31\r{each("", "\r\n", "B,1:00:00,32")}")
     == csv_mistake(4, :bare_cr)
 }
 
@@ -170,7 +165,7 @@ test "stray quotes never change the runners: the file is read as it was meant, o
     Di,Short,,,,IFK Lund
     """
 
-  courses = read_courses(two_courses)
+  courses = event_from(two_courses)
   found = read_runners(with_stray_quotes(text, edit rng), courses) catch _ { return }
   expect found == read_runners(text, courses)
 }
@@ -223,7 +218,7 @@ test "in a runners' file that's accepted, each line is exactly one runner" {
     Cy,Long,10:02:00,10:50:00,31
     """
 
-  (text, courses) = (typed_by_hand(tidy, edit rng), read_courses(two_courses))
+  (text, courses) = (typed_by_hand(tidy, edit rng), event_from(two_courses))
   found = read_runners(text, courses) catch _ { return }
   files = one_line_files(text)
   expect found[0].runners.size == files.size
@@ -234,7 +229,7 @@ test "in a runners' file that's accepted, each line is exactly one runner" {
 
 test "in a courses' file that's accepted, each line is exactly one course" {
   var rng = random.new(each(0..5000))
-  text = typed_by_hand("{two_courses}Easy,0:20:00,34", edit rng)
+  text = typed_by_hand(with_course_header("{two_courses}\nEasy,0:20:00,34"), edit rng)
   found = read_courses(text) catch _ { return }
   files = one_line_files(text)
   expect found.size == files.size
@@ -268,20 +263,20 @@ fn mistake_in(courses: Str) -> Mistake? {
 }
 
 test "a run may go past midnight" {
-  expect runners_from("Ann,Long,23:50:00,24:10:00,")[0].runners[0].time == 1200
+  expect on_two_courses("Ann,Long,23:50:00,24:10:00,")[0].runners[0].time == 1200
 }
 
 test "one runner may enter two courses" {
-  expect runners_from("Ann,Long,,,\nAnn,Short,,,").all(course => course.runners.size == 1)
+  expect on_two_courses("Ann,Long,,,\nAnn,Short,,,").all(course => course.runners.size == 1)
 }
 
 test "an invisible mark in a name doesn't let a card take two places" {
   run = "Long,10:00:00,10:30:00,31 32 31"
-  expect runners_from("Ann Berg,{run}\nAnn Berg\u{200e},{run}") fails Mistake { line: 3, .. }
+  expect on_two_courses("Ann Berg,{run}\nAnn Berg\u{200e},{run}") fails Mistake { line: 3, .. }
 }
 
 test "a name that can't be seen is no name" {
-  expect runners_from("\u{200b},Long,,,") fails Mistake {
+  expect on_two_courses("\u{200b},Long,,,") fails Mistake {
     line: 2,
     message: "the runner has no name",
   }
@@ -291,12 +286,12 @@ test "however a name is spelled, it can't be used twice, and it can't be empty" 
   var rng = random.new(each(0..300))
   name = each("Ann Berg", "Åsa af Ugglas", "דן לוי")
   (first, second) = (respelled(name, edit rng), respelled(name, edit rng))
-  expect runners_from("{first},Long,,,\n{second},Long,,,") fails Mistake { line: 3, .. }
-  expect courses_from("{first},1:00:00,31\n{second},1:00:00,32") fails Mistake { line: 3, .. }
+  expect on_two_courses("{first},Long,,,\n{second},Long,,,") fails Mistake { line: 3, .. }
+  expect event_from("{first},1:00:00,31\n{second},1:00:00,32") fails Mistake { line: 3, .. }
 
   blank = respelled("", edit rng)
-  expect runners_from("{blank},Long,,,") fails Mistake { line: 2, .. }
-  expect courses_from("{blank},1:00:00,31") fails Mistake { line: 2, .. }
+  expect on_two_courses("{blank},Long,,,") fails Mistake { line: 2, .. }
+  expect event_from("{blank},1:00:00,31") fails Mistake { line: 2, .. }
 }
 
 test "names that look different are different runners" {
@@ -304,7 +299,7 @@ test "names that look different are different runners" {
   lines = ["Ann Berg", "AnnBerg", "Ann-Berg", "Ann Berg 2", "Änn Berg"].map(
     name => "{respelled(name, edit rng)},Long,,,"
   )
-  expect runners_from(lines.join("\n"))[0].runners.size == 5
+  expect on_two_courses(lines.join("\n"))[0].runners.size == 5
 }
 
 test "a mistake in the courses is reported with its line" {
@@ -314,35 +309,35 @@ test "a mistake in the courses is reported with its line" {
     message: "there's no limit column",
   }
 
-  expect courses_from(",1:00:00,31") fails Mistake { line: 2, message: "the course has no name" }
-  expect courses_from("A,1:00:00,") fails Mistake { line: 2, message: "A has no controls" }
-  expect courses_from("A,60,31") fails Mistake { line: 2, message: `the limit "60" isn't H:MM:SS` }
-  expect courses_from("A,1:00:00,31\n\na,1:00:00,32") fails Mistake {
+  expect event_from(",1:00:00,31") fails Mistake { line: 2, message: "the course has no name" }
+  expect event_from("A,1:00:00,") fails Mistake { line: 2, message: "A has no controls" }
+  expect event_from("A,60,31") fails Mistake { line: 2, message: `the limit "60" isn't H:MM:SS` }
+  expect event_from("A,1:00:00,31\n\na,1:00:00,32") fails Mistake {
     line: 4,
     message: "there are two courses named a",
   }
 
-  expect courses_from("A,1:00:00,31,32") fails Mistake { line: 2, .. }
+  expect event_from("A,1:00:00,31,32") fails Mistake { line: 2, .. }
 }
 
 test "a mistake in the runners is reported with its line" {
-  expect runners_from(" ,Long,,,") fails Mistake { line: 2, message: "the runner has no name" }
-  expect runners_from("Ann,Lung,,,") fails Mistake {
+  expect on_two_courses(" ,Long,,,") fails Mistake { line: 2, message: "the runner has no name" }
+  expect on_two_courses("Ann,Lung,,,") fails Mistake {
     line: 2,
     message: "there's no course named Lung",
   }
 
-  expect runners_from("Ann,Long,,,\nANN,Long,,,") fails Mistake { line: 3, .. }
-  expect runners_from("Ann,Long,,11:00:00,") fails Mistake {
+  expect on_two_courses("Ann,Long,,,\nANN,Long,,,") fails Mistake { line: 3, .. }
+  expect on_two_courses("Ann,Long,,11:00:00,") fails Mistake {
     line: 2,
     message: `the start "" isn't H:MM:SS`,
   }
 
-  expect runners_from("Ann,Long,ten,,") fails Mistake { line: 2, .. }
+  expect on_two_courses("Ann,Long,ten,,") fails Mistake { line: 2, .. }
 }
 
 test "a finish has to be after the start" {
-  expect runners_from("Ann,Long,10:00:00,{each("10:00:00", "9:59:59")},") fails Mistake {
+  expect on_two_courses("Ann,Long,10:00:00,{each("10:00:00", "9:59:59")},") fails Mistake {
     line: 2,
     ..,
   }
@@ -350,11 +345,11 @@ test "a finish has to be after the start" {
 
 test "a punch has to be a number" {
   word = each("x", "-31", "31.0", "99999999999999999999")
-  expect runners_from("Ann,Long,,,31 {word}") fails Mistake { line: 2, .. }
+  expect on_two_courses("Ann,Long,,,31 {word}") fails Mistake { line: 2, .. }
 }
 
 test "a card may mix timed and plain punches, and they stay in its order" {
-  expect runners_from("Ann,Long,,,32@24:00:01 31 031@9:04:10")[0].runners[0].punches
+  expect on_two_courses("Ann,Long,,,32@24:00:01 31 031@9:04:10")[0].runners[0].punches
     == [Punch(32, 86401), Punch(31), Punch(31, 32650)]
 }
 
@@ -372,14 +367,14 @@ test "a timed punch needs both a number and a time" {
     "31@10:04:10@10:04:11",
   )
 
-  expect runners_from("Ann,Long,,,31 {word} 32") fails Mistake {
+  expect on_two_courses("Ann,Long,,,31 {word} 32") fails Mistake {
     line: 2,
     message: "the punch \"{word}\" isn't NUMBER@H:MM:SS",
   }
 }
 
 test "a course's control can't have a time" {
-  expect courses_from("A,1:00:00,31@10:00:00 32") fails Mistake {
+  expect event_from("A,1:00:00,31@10:00:00 32") fails Mistake {
     line: 2,
     message: `"31@10:00:00" isn't a control's number`,
   }
@@ -389,5 +384,5 @@ test "a damaged file is read or refused, without a panic" (position: u16, new_by
   var bytes = copy "\"Ann\",Long,10:00:00,10:45:05,31 32@10:30:00\nBo,Short,9:00:00,,33\n".bytes
   at = Int(position) % bytes.size
   if new_byte is some(byte) { bytes[at] = byte } else { bytes.truncate(at) }
-  _ = runners_from(bytes.utf8_lossy()) catch mistake { expect 2 <= mistake.line <= 4 }
+  _ = on_two_courses(bytes.utf8_lossy()) catch mistake { expect 2 <= mistake.line <= 4 }
 }

@@ -1,15 +1,7 @@
-import ./input
-
-// Takes the two files without their headers.
-fn courses_from(courses: Str, runners: Str) -> List<Course> {
-  input.read_runners(
-    "runner,course,start,finish,punches\n{runners}",
-    input.read_courses("course,limit,controls\n{courses}"),
-  )
-}
+import ./tidy_files { event_from }
 
 fn slips_of(courses: Str, runners: Str) -> Text {
-  courses_from(courses, runners)
+  event_from(courses, runners)
     .map(course => format(course, results.for_course(course)))
     .join("\n\n")
 }
@@ -162,7 +154,7 @@ test "times from wrong clocks aren't shown" {
 
     """
 
-  course = courses_from("Long,1:00:00,31 32 33 34", runners)[0]
+  course = event_from("Long,1:00:00,31 32 33 34", runners)[0]
   expect sheet.format(course, results.for_course(course)) == """
     Long: 4 controls, time limit 1:00:00
 

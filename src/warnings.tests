@@ -1,13 +1,8 @@
-import ./input
+import ./tidy_files { event_from }
 
 // Takes Ann's start, finish and punches. The course is 31 32 33.
 fn is_warned(run: Str) -> Bool {
-  courses = input.read_runners(
-    "runner,course,start,finish,punches\nAnn,A,{run}",
-    input.read_courses("course,limit,controls\nA,1:00:00,31 32 33"),
-  )
-
-  not for_course(courses[0]).is_empty()
+  not for_course(event_from("A,1:00:00,31 32 33", "Ann,A,{run}")[0]).is_empty()
 }
 
 test "only a punch that's timed before the runner's start is old, wherever it is on the card" {
