@@ -10,6 +10,7 @@ import ./old_penalties { OldPenalties }
 import ./old_ranking { OldRanking }
 import ./penalties
 import ./results
+import ./rows
 import ./sheet
 import ./slips
 import ./times
@@ -40,7 +41,7 @@ table Problem     | exit_code: u8 {
 
 type Failure { problem: Problem, message: Text }
 
-fn read_file(file: cli.File, parse: fn(Str) -> List<Course> fails input.Mistake) -> List<Course> {
+fn read_file(file: cli.File, parse: fn(Str) -> List<Course> fails rows.Mistake) -> List<Course> {
   text = io.read_text(file.path()) catch e {
     fail Failure { problem: :unreadable_file, message: e.unquoted() }
   }
