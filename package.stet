@@ -4,6 +4,6 @@ stet 55 sha384:26ddffcae810c9e652173bd82c143449b901fbec22662ef3d37be99e9c436ea6b
 limits src/main.stet
   may read args
 
-foreign src/old_penalties sandboxed
+foreign src/club_penalties sandboxed
 
-foreign src/old_ranking sandboxed
+foreign src/club_ranking sandboxed

@@ -4,10 +4,10 @@
 import cli
 import io
 import system
+import ./club_penalties { ClubPenalties }
+import ./club_ranking { ClubRanking }
 import ./event { Course, Punch }
 import ./input
-import ./old_penalties { OldPenalties }
-import ./old_ranking { OldRanking }
 import ./penalties
 import ./results
 import ./rows
@@ -17,8 +17,8 @@ import ./times
 import ./warnings
 
 // Go's penalties can only be had through their check, and its ranking is only for the tests.
-claim never uses OldPenalties except [penalties.calculate]
-claim never uses OldRanking
+claim never uses ClubPenalties except [penalties.calculate]
+claim never uses ClubRanking
 
 // Only the slips and the warnings read a punch's time, so a wrong clock can't change the sheet.
 claim never uses Punch.time_of_day except [slips.format, warnings.for_course]

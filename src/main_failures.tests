@@ -1,7 +1,7 @@
 // The command's messages and exit codes. The slips fail whenever the sheet does.
 import server/scenarios { run_command, start_command }
+import ./club_penalties { ClubPenalties }
 import ./main { courses_file, modes, refusal, runners_file, with_files, with_tool }
-import ./old_penalties { OldPenalties }
 
 test "a problem with a file names it" with scenarios {
   mode = each(modes)
@@ -72,8 +72,8 @@ test "a file with only empty rows is refused at the last line with anything on i
 
 test "a bad penalty on one course stops the whole sheet" with scenarios {
   mode = each(modes)
-  OldPenalties.calculate.answer_next(:ok([]))
-  OldPenalties.calculate.answer_next(:ok([-5]))
+  ClubPenalties.calculate.answer_next(:ok([]))
+  ClubPenalties.calculate.answer_next(:ok([-5]))
   with_tool(() => {
     expect run_command("{mode}courses runners")
       == refusal(3, "Short: rejected the Go module's penalty of -5 s for 0:30:01: it's negative")
@@ -82,7 +82,7 @@ test "a bad penalty on one course stops the whole sheet" with scenarios {
 
 test "so does a Go module that doesn't answer" with scenarios {
   mode = each(modes)
-  OldPenalties.calculate.answer_next(:timed_out)
+  ClubPenalties.calculate.answer_next(:timed_out)
   with_tool(() => {
     expect run_command("{mode}courses runners") == refusal(3, "Long: the Go module didn't answer")
   })

@@ -1,7 +1,7 @@
 // The warnings that the command prints after its output.
 import server/scenarios { CommandResult, run_command, start_command }
+import ./club_penalties { ClubPenalties }
 import ./main { modes, refusal, with_files }
-import ./old_penalties { OldPenalties }
 
 const four_controls = "course,limit,controls\nA,1:00:00,31 32 33 34\n"
 
@@ -90,8 +90,8 @@ test "a run that fails gives only its failure" with scenarios {
   mode = each(modes)
   courses = "{four_controls}B,1:00:00,31\n"
   with_files(courses, ann_and_bo("", "31@9:00:00"), () => {
-    OldPenalties.calculate.answer_next(:ok([0]))
-    OldPenalties.calculate.answer_next(:timed_out)
+    ClubPenalties.calculate.answer_next(:ok([0]))
+    ClubPenalties.calculate.answer_next(:timed_out)
     expect run_command("{mode}courses runners") == refusal(3, "B: the Go module didn't answer")
   })
 }

@@ -1,7 +1,7 @@
-// A slow, plain version of the whole sheet. Its ranking is the club's old program's. It mustn't
+// A slow, plain version of the whole sheet. Its ranking is the club's Go module's. It mustn't
 // call any of the new program's code, or a mistake there would be in both.
+import ./club_ranking { Card, Line, ClubRanking }
 import ./event { Control, Course, Runner }
-import ./old_ranking { Card, Line, OldRanking }
 
 pub fn expected_sheet(courses: [Course]) -> Text {
   courses.map(course => heading(course) + "\n" + ranking(course) + not_placed(course)).join("\n\n")
@@ -12,18 +12,18 @@ pub fn heading(course: Course) -> Text {
   "{course.name}: {course.controls.size} {noun}, time limit {clock(course.time_limit)}\n"
 }
 
-pub fn old_lines(course: Course) -> List<Line> {
+pub fn club_lines(course: Course) -> List<Line> {
   cards = course.runners.map(runner => Card {
     name: runner.name,
     time: runner.time,
     punches: runner.punches.map(punch => punch.control),
   })
 
-  OldRanking.rank(course.controls, course.time_limit, cards)
+  ClubRanking.rank(course.controls, course.time_limit, cards)
 }
 
 fn ranking(course: Course) -> Text {
-  lines = old_lines(course)
+  lines = club_lines(course)
   if lines.is_empty() { return "Nobody completed this course.\n" }
 
   var rows: List<List<Text>> = [["Place", "Runner", "Time", "Penalty", "Total"]]

@@ -1,7 +1,7 @@
 // A slow, plain version of the slips. Like the sheet's model, it mustn't call any of the new
 // program's code.
 import ./event { Control, Course, Punch, Runner }
-import ./model { blamed_positions, clock, heading, is_missing, old_lines }
+import ./model { blamed_positions, clock, heading, is_missing, club_lines }
 
 // `shown` is the Elapsed cell, and `seconds` is its time if it has one.
 type Row { shown: Text, seconds: Int? = none }
@@ -13,7 +13,7 @@ pub fn expected_slips(courses: [Course]) -> Text {
 
 fn course_slips(course: Course) -> Text {
   cards = course.runners.map(runner => card_of(runner, course.controls))
-  lines = old_lines(course)
+  lines = club_lines(course)
   var text = heading(course)
   for line in lines {
     card = cards.first_where(card => card.runner.name == line.name) else panic("they entered")

@@ -1,7 +1,7 @@
 // Gets time penalties from the club's Go module. Nothing can be proved about that code, so its
 // answers are checked here before anything else sees them.
+import ./club_penalties { ClubPenalties }
 import ./event { Seconds, max_seconds }
-import ./old_penalties { OldPenalties }
 
 // The club charges two minutes. This is looser, so that the scale can change in Go alone.
 const most_per_minute = 5 * 60
@@ -42,11 +42,11 @@ pub fn calculate(times: [Seconds], time_limit: Seconds) -> List<Penalty> {
   claim if succeeds { are_plausible(result, times, time_limit) }
 
   // Go is asked once, about these times and this limit.
-  claim OldPenalties.calculate.calls.size == 1
-  claim before OldPenalties.calculate(asked, limit) { asked == times and limit == time_limit }
+  claim ClubPenalties.calculate.calls.size == 1
+  claim before ClubPenalties.calculate(asked, limit) { asked == times and limit == time_limit }
 
   // Its answer is used as it is, unless it doesn't arrive or is implausible.
-  claim every OldPenalties.calculate returned reply {
+  claim every ClubPenalties.calculate returned reply {
     if reply is :ok(answer) and are_plausible(answer, times, time_limit) {
       succeeds and result == answer
     } else {
@@ -55,9 +55,9 @@ pub fn calculate(times: [Seconds], time_limit: Seconds) -> List<Penalty> {
   }
 
   claim succeeds
-    == any OldPenalties.calculate returned :ok(answer) { are_plausible(answer, times, time_limit) }
+    == any ClubPenalties.calculate returned :ok(answer) { are_plausible(answer, times, time_limit) }
 
-  :ok(answer) = OldPenalties.calculate(times, time_limit) else fail Failure.no_answer
+  :ok(answer) = ClubPenalties.calculate(times, time_limit) else fail Failure.no_answer
   checked(answer, times, time_limit)
 }
 

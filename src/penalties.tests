@@ -10,7 +10,7 @@ test "the Go module's own answers are never rejected" (times: List<Seconds>, tim
 
 // Calculates penalties on a one-hour course, as if Go gave this answer.
 fn with_answer(times: [Seconds], answer: [Int]) -> List<Penalty> {
-  OldPenalties.calculate.answer_next(:ok(copy answer))
+  ClubPenalties.calculate.answer_next(:ok(copy answer))
   calculate(times, 3600)
 }
 
@@ -40,6 +40,6 @@ test "an answer with too few or too many penalties is rejected" {
 }
 
 test "a call that breaks or takes too long gives no penalties" {
-  OldPenalties.calculate.answer_next(each(:timed_out, :canceled, :malformed))
+  ClubPenalties.calculate.answer_next(each(:timed_out, :canceled, :malformed))
   expect calculate([3700], 3600) fails :no_answer
 }

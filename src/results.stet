@@ -1,7 +1,7 @@
 // Works out one course's results: who gets a place and which, and what the others did wrong.
+import ./club_penalties { ClubPenalties }
 import ./event { Control, Course, Runner, Seconds }
 import ./faults { Fault }
-import ./old_penalties { OldPenalties }
 import ./penalties { are_plausible }
 import ./punches { completes, visited_in_order }
 import ./ranking { Finisher, Placing, is_ranked }
@@ -27,20 +27,20 @@ spec fn are_charged(finishers: [Finisher], runners: [Runner], answer: [Int]) -> 
 
 pub fn for_course(course: Course) -> Results {
   // Go is asked once, about the times of those who get a place.
-  claim OldPenalties.calculate.calls.size == 1
-  claim before OldPenalties.calculate(times, time_limit) {
+  claim ClubPenalties.calculate.calls.size == 1
+  claim before ClubPenalties.calculate(times, time_limit) {
     times == times_of(qualifiers(course)) and time_limit == course.time_limit
   }
 
   // There are results whenever Go gives a plausible answer, and only then.
   claim succeeds
-    == any OldPenalties.calculate returned :ok(answer) {
+    == any ClubPenalties.calculate returned :ok(answer) {
       are_plausible(answer, times_of(qualifiers(course)), course.time_limit)
     }
 
   // Each runner's penalty is the one that Go gave for them.
   claim if succeeds {
-    any OldPenalties.calculate returned :ok(answer) {
+    any ClubPenalties.calculate returned :ok(answer) {
       are_charged(result.placings.map(placing => placing.finisher), qualifiers(course), answer)
     }
   }

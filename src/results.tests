@@ -1,5 +1,5 @@
+import ./club_penalties { ClubPenalties }
 import ./made_up { untimed }
-import ./old_penalties { OldPenalties }
 
 fn course_with(runners: [Runner]) -> Course {
   Course { name: "Long", time_limit: 600, controls: [31, 32], runners: copy runners }
@@ -27,13 +27,13 @@ test "a course that nobody ran has empty results" {
 }
 
 test "a rejected penalty leaves no results" {
-  OldPenalties.calculate.answer_next(:ok([-60]))
+  ClubPenalties.calculate.answer_next(:ok([-60]))
   course = course_with([Runner { name: "Ann", time: 700, punches: untimed([31, 32]) }])
   expect for_course(course) fails :rejected(700, -60, :negative)
 }
 
 test "each runner gets Go's own penalty, on any plausible scale" {
-  OldPenalties.calculate.answer_next(:ok([599, 0, 7]))
+  ClubPenalties.calculate.answer_next(:ok([599, 0, 7]))
   placings = for_course(course_with([
     Runner { name: "Ann", time: 700, punches: untimed([31, 32]) },
     Runner { name: "Lost", time: 900, punches: untimed([31]) },
@@ -41,7 +41,7 @@ test "each runner gets Go's own penalty, on any plausible scale" {
     Runner { name: "Cy", time: 601, punches: untimed([31, 32]) },
   ])).placings
 
-  expect OldPenalties.calculate.calls[0].args.times == [700, 500, 601]
+  expect ClubPenalties.calculate.calls[0].args.times == [700, 500, 601]
   expect placings
       .map(placing => "{placing.finisher.runner.name} {placing.finisher.total()}")
       .join(", ")

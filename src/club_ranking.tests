@@ -1,8 +1,8 @@
-// Compares the new ranking with the real Go module's, on made-up events.
+// Compares the ranking with that of the club's real Go module, on made-up events.
 import random
 import ./event { Course }
 import ./made_up { any_control, made_up_runner }
-import ./model { old_lines }
+import ./model { club_lines }
 import ./results { Results }
 
 fn made_up_course(seed: Int) -> Course {
@@ -23,8 +23,8 @@ fn made_up_course(seed: Int) -> Course {
   course
 }
 
-fn lines_of(new: Results) -> List<Line> {
-  new.placings.map(placing => Line {
+fn lines_of(outcome: Results) -> List<Line> {
+  outcome.placings.map(placing => Line {
     place: placing.place,
     name: placing.finisher.runner.name,
     penalty: placing.finisher.penalty,
@@ -32,13 +32,13 @@ fn lines_of(new: Results) -> List<Line> {
   })
 }
 
-test "old and new rankings agree on a made-up event" {
+test "the ranking agrees with the club's on a made-up event" {
   course = made_up_course(each(0..1000))
-  expect lines_of(results.for_course(course)) == old_lines(course)
+  expect lines_of(results.for_course(course)) == club_lines(course)
 }
 
-test "old and new rankings agree on any course at all" (course: Course) {
-  expect lines_of(results.for_course(course)) == old_lines(course)
+test "the ranking agrees with the club's on any course at all" (course: Course) {
+  expect lines_of(results.for_course(course)) == club_lines(course)
 }
 
 test "the made-up events have plenty of ties, penalties, detours and mispunches" {

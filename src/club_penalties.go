@@ -1,4 +1,4 @@
-// The Go side of old_penalties.stet.
+// The Go side of club_penalties.stet.
 package main
 
 import (

@@ -1,7 +1,7 @@
-// Asks the club's Go module for penalties. old_penalties.go answers the port.
+// Asks the club's Go module for penalties. club_penalties.go answers the port.
 import ./event { Seconds }
 
-pub port OldPenalties {
+pub port ClubPenalties {
   // Returns a penalty in seconds for each time. They're plain Ints, since they aren't yet checked.
   calculate(times: [Seconds], time_limit: Seconds) readonly within 30s -> List<Int>
 }

@@ -1,4 +1,4 @@
-// The Go side of old_ranking.stet.
+// The Go side of club_ranking.stet.
 package main
 
 import "club"
