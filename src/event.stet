@@ -26,7 +26,15 @@ pub fn Runner.codes(self) -> List<Control> { @punches.map(punch => punch.control
 
 // A punch from before the start is taken to be left over from an earlier run.
 pub fn Runner.is_old(self, punch: Punch) -> Bool {
+  claim result == is_before_start(punch, self)
+
   punch.time_of_day() is some(clock) and @start is some(start) and clock < start
+}
+
+// What the claims mean by an old punch. It mustn't call the method, which is checked against it.
+pub spec fn is_before_start(punch: Punch, runner: Runner) -> Bool {
+  (some(time), some(start)) = (punch.time_of_day(), runner.start) else return false
+  time < start
 }
 
 pub data Course { name: Text, time_limit: Seconds, controls: List<Control>, runners: List<Runner> }

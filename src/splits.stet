@@ -1,7 +1,7 @@
 // Works out when a runner reached each control, and how long each leg took.
 must only panic explicitly
 
-import ./event { Control, Punch, Runner, Seconds }
+import ./event { Control, Punch, Runner, Seconds, is_before_start }
 import ./faults { Fault, Kind }
 import ./punches { are_visits }
 import ./visits { are_shifted, Visit, blame_only, take_earliest, take_preferred, use_each_once }
@@ -25,8 +25,8 @@ pub fn for_runner(runner: Runner, controls: [Control], found: [Fault]) -> Timing
   claim any matched: [Visit] {
     any rest: [Size] {
       blame_only(matched, found)
-        and take_preferred(matched, controls, runner.codes(), which_are_old(runner), found)
-        and (if not which_are_old(runner).has(true) {
+        and take_preferred(matched, controls, runner.codes(), old_flags_of(runner), found)
+        and (if not old_flags_of(runner).has(true) {
           take_earliest(matched, controls, runner.codes())
         })
         and use_each_once(matched, rest, runner.punches.size)
@@ -43,7 +43,7 @@ pub fn for_runner(runner: Runner, controls: [Control], found: [Fault]) -> Timing
     runner.time is some(time) and result.splits.sum(split => split else 0) == time
   }
 
-  matching = visits.match_up(controls, runner.codes(), which_are_old(runner), found)
+  matching = visits.match_up(controls, runner.codes(), old_flags_of(runner), found)
   elapsed = elapsed_times(matching.visits, runner)
   others = matching.others.map(at => Other {
     control: runner.punches[at].control,
@@ -55,16 +55,11 @@ pub fn for_runner(runner: Runner, controls: [Control], found: [Fault]) -> Timing
   Timing { elapsed, splits, others }
 }
 
-pub spec fn is_old(punch: Punch, runner: Runner) -> Bool {
-  (some(time), some(start)) = (punch.time_of_day(), runner.start) else return false
-  time < start
-}
-
 // True if the runner visited every control in order, without the help of an old punch.
 spec fn completed_today(runner: Runner, controls: [Control]) -> Bool {
   any today: [Int] {
     are_visits(today, controls, runner.codes())
-      and every at in today { not is_old(runner.punches[at], runner) }
+      and every at in today { not is_before_start(runner.punches[at], runner) }
   }
 }
 
@@ -74,7 +69,7 @@ spec fn has_old_front(uncleared: Runner, cleared: Runner, front: Size) -> Bool {
     and uncleared.time == cleared.time
     and front <= uncleared.punches.size
     and uncleared.punches[front..] == cleared.punches
-    and every at in 0..front { is_old(uncleared.punches[at], uncleared) }
+    and every at in 0..front { is_before_start(uncleared.punches[at], uncleared) }
 }
 
 // A run that was completed today has no faults and the same times, whether or not the card was
@@ -101,8 +96,9 @@ pub proof fn old_punches_cost_no_splits(
   }
 }
 
-fn which_are_old(runner: Runner) -> List<Bool> {
-  claim result == runner.punches.map(punch => is_old(punch, runner))
+// Has a flag for each punch on the card.
+fn old_flags_of(runner: Runner) -> List<Bool> {
+  claim result == runner.punches.map(punch => is_before_start(punch, runner))
 
   runner.punches.map(punch => runner.is_old(punch))
 }

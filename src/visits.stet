@@ -49,16 +49,16 @@ spec fn is_preferred(
   from: Int,
   left: [Control],
   punches: [Control],
-  is_old: [Bool],
+  old_flags: [Bool],
 ) -> Bool {
-  is_old.size == punches.size
+  old_flags.size == punches.size
     and 0 <= from <= at
     and can_take(at, left, punches)
     and (every earlier in from..at {
-      if punches[earlier] == punches[at] { is_old[earlier] and not is_old[at] }
+      if punches[earlier] == punches[at] { old_flags[earlier] and not old_flags[at] }
     })
     and (every later in at..punches.size {
-      if is_old[at] and not is_old[later] { not can_take(later, left, punches) }
+      if old_flags[at] and not old_flags[later] { not can_take(later, left, punches) }
     })
 }
 
@@ -67,7 +67,7 @@ pub spec fn take_preferred(
   visits: [Visit],
   controls: [Control],
   punches: [Control],
-  is_old: [Bool],
+  old_flags: [Bool],
   found: [Fault],
 ) -> Bool {
   every index, visit in visits {
@@ -77,7 +77,7 @@ pub spec fn take_preferred(
         after_last(visits[..index]),
         credited_from(found, controls, index),
         punches,
-        is_old,
+        old_flags,
       ) and controls.get(index) == punches[at]
     }
   }
@@ -100,18 +100,18 @@ pub spec fn use_each_once(visits: [Visit], others: [Size], size: Int) -> Bool {
   }) and others.is_sorted()
 }
 
-// `is_old` says which of the punches were made before the runner's start.
+// `old_flags` says which of the punches were made before the runner's start.
 pub fn match_up(
   controls: [Control],
   punches: [Control],
-  is_old: [Bool],
+  old_flags: [Bool],
   found: [Fault],
 ) -> Matching {
-  proved require is_old.size == punches.size, faults.are_right(found, controls, punches)
+  proved require old_flags.size == punches.size, faults.are_right(found, controls, punches)
   claim result.visits.size == controls.size
   claim blame_only(result.visits, found)
-  claim take_preferred(result.visits, controls, punches, is_old, found)
-  claim if not is_old.has(true) { take_earliest(result.visits, controls, punches) }
+  claim take_preferred(result.visits, controls, punches, old_flags, found)
+  claim if not old_flags.has(true) { take_earliest(result.visits, controls, punches) }
   claim use_each_once(result.visits, result.others, punches.size)
 
   credited = faults.credited(found, controls)
@@ -133,7 +133,7 @@ pub fn match_up(
 
     // Each choice leaves enough punches for the visits that remain.
     invariant visited_in_order(credited[done..], punches[at..])
-    invariant take_preferred(visits, controls, punches, is_old, found)
+    invariant take_preferred(visits, controls, punches, old_flags, found)
     invariant use_each_once(visits, others, at)
 
     if found.first_where(fault => fault.index == index) is some(fault) {
@@ -141,7 +141,7 @@ pub fn match_up(
       continue
     }
 
-    chosen = choose(credited[done..], punches, is_old, at)
+    chosen = choose(credited[done..], punches, old_flags, at)
     for passed in at..chosen {
       invariant use_each_once(visits, others, passed)
 
@@ -163,10 +163,10 @@ pub fn match_up(
 }
 
 // Returns the punch, from `from` on, for the first of the visits that are `left`.
-fn choose(left: [Control], punches: [Control], is_old: [Bool], from: Size) -> Size {
-  proved require is_old.size == punches.size, left.size > 0, from <= punches.size
+fn choose(left: [Control], punches: [Control], old_flags: [Bool], from: Size) -> Size {
+  proved require old_flags.size == punches.size, left.size > 0, from <= punches.size
   proved require visited_in_order(left, punches[from..])
-  claim is_preferred(result, from, left, punches, is_old)
+  claim is_preferred(result, from, left, punches, old_flags)
 
   var earliest = from
   while punches[earliest] != left[0] {
@@ -175,10 +175,10 @@ fn choose(left: [Control], punches: [Control], is_old: [Bool], from: Size) -> Si
   }
 
   proof first_punch_decides(left, punches[earliest..])
-  if not is_old[earliest] { return earliest }
+  if not old_flags[earliest] { return earliest }
 
   for at in earliest..punches.size {
-    if punches[at] == left[0] and not is_old[at] {
+    if punches[at] == left[0] and not old_flags[at] {
       // If this one is too late, so is any after it.
       prove every later in at..punches.size {
         if can_take(later, left, punches) { can_take(at, left, punches) }

@@ -1,9 +1,8 @@
 // Finds what the organizer should look into before handing out prizes. None of it changes a result.
-import ./event { Control, Course, Runner }
+import ./event { Control, Course, Runner, is_before_start }
 import ./faults
 import ./names
 import ./punches { visited_in_order }
-import ./splits { is_old }
 import ./times
 
 // A spreadsheet can make 45:00:00 of a typed 45:00.
@@ -41,7 +40,7 @@ pub fn for_course(course: Course) -> List<Text> {
 }
 
 spec fn codes_today(runner: Runner) -> [Control] {
-  runner.punches.filter(punch => not is_old(punch, runner)).map(punch => punch.control)
+  runner.punches.filter(punch => not is_before_start(punch, runner)).map(punch => punch.control)
 }
 
 fn depends_on_old_punches(runner: Runner, controls: [Control]) -> Bool {

@@ -31,7 +31,7 @@ spec fn follow_from(
 ) -> Bool {
   matched.size == controls.size
     and blame_only(matched, [])
-    and take_preferred(matched, controls, runner.codes(), which_are_old(runner), [])
+    and take_preferred(matched, controls, runner.codes(), old_flags_of(runner), [])
     and are_elapsed(rows, matched, runner)
 }
 
@@ -53,7 +53,7 @@ proof fn same_elapsed(
     every first: [Visit] {
       every second: [Visit] {
         if are_visits(today, controls, cleared.codes())
-            and (every at in today { not is_old(cleared.punches[at], cleared) })
+            and (every at in today { not is_before_start(cleared.punches[at], cleared) })
             and follow_from(before, first, cleared, controls)
             and follow_from(after, second, uncleared, controls) {
           after == before
@@ -66,7 +66,7 @@ proof fn same_elapsed(
       second,
       controls,
       uncleared.codes(),
-      which_are_old(uncleared),
+      old_flags_of(uncleared),
       front,
       today,
       controls.size,

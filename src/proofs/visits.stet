@@ -26,19 +26,19 @@ pub proof fn old_front_is_passed_over(
   uncleared: [Visit],
   controls: [Control],
   punches: [Control],
-  is_old: [Bool],
+  old_flags: [Bool],
   front: Int,
   today: [Int],
   count: Int,
 ) {
-  require 0 <= front <= punches.size, is_old.size == punches.size
-  require every i in 0..front { is_old[i] }
+  require 0 <= front <= punches.size, old_flags.size == punches.size
+  require every i in 0..front { old_flags[i] }
   require are_visits(today, controls, punches[front..])
-  require every at in today { not is_old[front..][at] }
+  require every at in today { not old_flags[front..][at] }
   require cleared.size == controls.size, blame_only(cleared, [])
   require uncleared.size == controls.size, blame_only(uncleared, [])
-  require take_preferred(cleared, controls, punches[front..], is_old[front..], [])
-  require take_preferred(uncleared, controls, punches, is_old, [])
+  require take_preferred(cleared, controls, punches[front..], old_flags[front..], [])
+  require take_preferred(uncleared, controls, punches, old_flags, [])
   require 0 <= count <= controls.size
   decreases count
   claim are_shifted(cleared, uncleared, front, count)
@@ -46,7 +46,7 @@ pub proof fn old_front_is_passed_over(
 
   if count > 0 {
     index = count - 1
-    old_front_is_passed_over(cleared, uncleared, controls, punches, is_old, front, today, index)
+    old_front_is_passed_over(cleared, uncleared, controls, punches, old_flags, front, today, index)
     faults.all_are_credited(controls, index)
     can_take_visit(today, controls, punches[front..], index)
   }
