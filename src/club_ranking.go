@@ -6,7 +6,7 @@ import "club"
 func Rank(controls []Int, timeLimit Int, runners []Card) []Line {
 	cards := make([]club.Card, len(runners))
 	for i, runner := range runners {
-		cards[i] = club.Card{Name: runner.Name, Punches: clubCodes(runner.Punches)}
+		cards[i] = club.Card{Name: runner.Name, Punches: clubCodes(runner.Codes)}
 		if runner.Time != nil {
 			cards[i].Finished = true
 			cards[i].Time = int64(*runner.Time)

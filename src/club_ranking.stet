@@ -2,7 +2,7 @@
 // check that the two agree. club_ranking.go answers the port.
 import ./event { Control, Seconds }
 
-pub data Card { name: Text, time: Seconds?, punches: List<Control> }
+pub data Card { name: Text, time: Seconds?, codes: List<Control> }
 pub data Line { place: Int, name: Text, penalty: Int, total: Int }
 
 pub port ClubRanking {

@@ -25,9 +25,8 @@ spec fn struck_off(controls: [Control], blamed: [Int], from: Int) -> [Control] {
 
 // True if `blamed` lists positions on the course, in order, and the runner completed the rest of
 // it.
-spec fn explains(blamed: [Int], controls: [Control], punches: [Control]) -> Bool {
-  are_rising(blamed, 0, controls.size)
-    and visited_in_order(struck_off(controls, blamed, 0), punches)
+spec fn explains(blamed: [Int], controls: [Control], codes: [Control]) -> Bool {
+  are_rising(blamed, 0, controls.size) and visited_in_order(struck_off(controls, blamed, 0), codes)
 }
 
 spec fn are_rising(positions: [Int], from: Int, to: Int) -> Bool {
@@ -39,10 +38,10 @@ spec fn are_rising(positions: [Int], from: Int, to: Int) -> Bool {
 
 // No explanation is shorter. Among those that are as short, this one blames the latest controls on
 // the course, which are the ones that were taken too soon. Only one list can be all that.
-spec fn is_best_explanation(blamed: [Int], controls: [Control], punches: [Control]) -> Bool {
-  explains(blamed, controls, punches)
+spec fn is_best_explanation(blamed: [Int], controls: [Control], codes: [Control]) -> Bool {
+  explains(blamed, controls, codes)
     and (every other: [Int] {
-      if explains(other, controls, punches) {
+      if explains(other, controls, codes) {
         blamed.size < other.size
           or (blamed.size == other.size and every i in 0..other.size { other[i] <= blamed[i] })
       }
@@ -51,9 +50,9 @@ spec fn is_best_explanation(blamed: [Int], controls: [Control], punches: [Contro
 
 // A control is called missing once for each punch that it's short of, so never if it has enough.
 // Those are the last of its faults.
-spec fn have_right_kinds(faults: [Fault], controls: [Control], punches: [Control]) -> Bool {
+spec fn have_right_kinds(faults: [Fault], controls: [Control], codes: [Control]) -> Bool {
   (every control: Control {
-    times_missing(faults, control) == max(controls.count_of(control) - punches.count_of(control), 0)
+    times_missing(faults, control) == max(controls.count_of(control) - codes.count_of(control), 0)
   }) and are_missing_last(faults)
 }
 
@@ -71,48 +70,47 @@ spec fn are_missing_last(faults: [Fault]) -> Bool {
   }
 }
 
-pub spec fn are_right(faults: [Fault], controls: [Control], punches: [Control]) -> Bool {
+pub spec fn are_right(faults: [Fault], controls: [Control], codes: [Control]) -> Bool {
   (every fault in faults { controls.get(fault.index) == fault.control })
-    and is_best_explanation(faults.map(fault => Int(fault.index)), controls, punches)
-    and have_right_kinds(faults, controls, punches)
+    and is_best_explanation(faults.map(fault => Int(fault.index)), controls, codes)
+    and have_right_kinds(faults, controls, codes)
 }
 
-pub proof fn clean_run_has_none(controls: [Control], punches: [Control]) {
-  require visited_in_order(controls, punches)
-  claim are_right([], controls, punches)
+pub proof fn clean_run_has_none(controls: [Control], codes: [Control]) {
+  require visited_in_order(controls, codes)
+  claim are_right([], controls, codes)
 
   nothing_struck_off(controls, 0)
-  prove every control: Control { controls.count_of(control) <= punches.count_of(control) } by {
-    every_visit_needs_a_punch(controls, punches, control)
+  prove every control: Control { controls.count_of(control) <= codes.count_of(control) } by {
+    every_visit_needs_a_punch(controls, codes, control)
   }
 }
 
 // Returns the faults in course order.
-pub fn find(controls: [Control], punches: [Control]) -> List<Fault> {
-  claim result.is_empty() == visited_in_order(controls, punches)
-  claim are_right(result, controls, punches)
+pub fn find(controls: [Control], codes: [Control]) -> List<Fault> {
+  claim result.is_empty() == visited_in_order(controls, codes)
+  claim are_right(result, controls, codes)
 
   proof nothing_struck_off(controls, 0)
-  if completes(controls, punches) {
-    proof clean_run_has_none(controls, punches)
+  if completes(controls, codes) {
+    proof clean_run_has_none(controls, codes)
     return []
   }
 
-  skipped = uncredited(controls, punches)
+  skipped = uncredited(controls, codes)
   prove every control: Control {
-    controls.count_of(control) - times_blamed(skipped, controls, control)
-      <= punches.count_of(control)
+    controls.count_of(control) - times_blamed(skipped, controls, control) <= codes.count_of(control)
   } by {
-    the_rest_are_punched(skipped, controls, punches, control)
+    the_rest_are_punched(skipped, controls, codes, control)
   }
 
   // A control is out of order if it has a punch that no other visit accounts for.
-  var spare = spare_punches(controls, punches, skipped), faults = List<Fault>()
+  var spare = spare_punches(controls, codes, skipped), faults = List<Fault>()
   for done, index in skipped {
     invariant faults.map(fault => Int(fault.index)) == skipped[..done]
     invariant every code: Control {
       (spare.get(code) else 0)
-        == punches.count_of(code)
+        == codes.count_of(code)
           - controls.count_of(code)
           + times_blamed(skipped, controls, code)
           - times_blamed(skipped[..done], controls, code)
@@ -158,22 +156,22 @@ pub fn credited(faults: [Fault], controls: [Control]) -> List<Control> {
 }
 
 // Counts each control's punches that aren't credited to a visit.
-fn spare_punches(controls: [Control], punches: [Control], skipped: [Size]) -> Map<Control, Int> {
+fn spare_punches(controls: [Control], codes: [Control], skipped: [Size]) -> Map<Control, Int> {
   claim every code: Control {
     (result.get(code) else 0)
-      == punches.count_of(code) - controls.count_of(code) + times_blamed(skipped, controls, code)
+      == codes.count_of(code) - controls.count_of(code) + times_blamed(skipped, controls, code)
   }
 
   var spare = Map<Control, Int>()
-  for at, punch in punches {
-    invariant every code: Control { (spare.get(code) else 0) == punches[..at].count_of(code) }
+  for at, punched in codes {
+    invariant every code: Control { (spare.get(code) else 0) == codes[..at].count_of(code) }
 
-    spare.increment(punch)
+    spare.increment(punched)
   }
 
   for at, control in controls {
     invariant every code: Control {
-      (spare.get(code) else 0) == punches.count_of(code) - controls[..at].count_of(code)
+      (spare.get(code) else 0) == codes.count_of(code) - controls[..at].count_of(code)
     }
 
     spare.get_or_insert(control, 0) -= 1
@@ -182,7 +180,7 @@ fn spare_punches(controls: [Control], punches: [Control], skipped: [Size]) -> Ma
   for at, index in skipped {
     invariant every code: Control {
       (spare.get(code) else 0)
-        == punches.count_of(code)
+        == codes.count_of(code)
           - controls.count_of(code)
           + times_blamed(skipped[..at], controls, code)
     }
@@ -195,21 +193,21 @@ fn spare_punches(controls: [Control], punches: [Control], skipped: [Size]) -> Ma
 
 // Returns the positions on the course that are outside a longest common subsequence. Given a choice
 // it credits the earlier control, so the blame falls on one that was taken too soon.
-fn uncredited(controls: [Control], punches: [Control]) -> List<Size> {
-  claim if result.is_empty() { visited_in_order(controls, punches) }
+fn uncredited(controls: [Control], codes: [Control]) -> List<Size> {
+  claim if result.is_empty() { visited_in_order(controls, codes) }
   claim every index in result { index < controls.size }
-  claim is_best_explanation(result, controls, punches)
+  claim is_best_explanation(result, controls, codes)
 
-  best = most_in_order(controls, punches)
+  best = most_in_order(controls, codes)
   var skipped = List<Size>(), index = 0, at = 0
   while index < controls.size {
-    invariant 0 <= index <= controls.size and 0 <= at <= punches.size
-    invariant skipped + walk(controls, punches, index, at) == walk(controls, punches, 0, 0)
+    invariant 0 <= index <= controls.size and 0 <= at <= codes.size
+    invariant skipped + walk(controls, codes, index, at) == walk(controls, codes, 0, 0)
 
-    if at < punches.size and punches[at] == controls[index] {
+    if at < codes.size and codes[at] == controls[index] {
       index += 1
       at += 1
-    } else if at < punches.size and best[index][at + 1] == best[index][at] {
+    } else if at < codes.size and best[index][at + 1] == best[index][at] {
       at += 1
     } else {
       skipped.push(index)
@@ -218,26 +216,26 @@ fn uncredited(controls: [Control], punches: [Control]) -> List<Size> {
   }
 
   // The loop is `walk`, about which the lemmas are proved.
-  prove skipped == walk(controls, punches, 0, 0)
-  proof walk_is_best(controls, punches)
+  prove skipped == walk(controls, codes, 0, 0)
+  proof walk_is_best(controls, codes)
   proof nothing_struck_off(controls, 0)
   skipped
 }
 
-// In the result, `[index][at]` is how many of `controls[index..]` are in order in `punches[at..]`.
-fn most_in_order(controls: [Control], punches: [Control]) -> List<List<u32>> {
-  claim is_table(result, controls, punches, 0)
+// In the result, `[index][at]` is how many of `controls[index..]` are in order in `codes[at..]`.
+fn most_in_order(controls: [Control], codes: [Control]) -> List<List<u32>> {
+  claim is_table(result, controls, codes, 0)
 
-  var best = List.filled(controls.size + 1, List.filled(punches.size + 1, u32(0)))
+  var best = List.filled(controls.size + 1, List.filled(codes.size + 1, u32(0)))
   for index, control in reverse controls {
-    invariant is_table(best, controls, punches, index)
+    invariant is_table(best, controls, codes, index)
 
-    for at, punch in reverse punches {
-      invariant every done in at..=punches.size {
-        best[index][done] == most(controls, punches, index, done)
+    for at, code in reverse codes {
+      invariant every done in at..=codes.size {
+        best[index][done] == most(controls, codes, index, done)
       }
 
-      best[index][at] = if punch == control {
+      best[index][at] = if code == control {
         best[index + 1][at + 1] + 1
       } else {
         max(best[index + 1][at], best[index][at + 1])

@@ -35,34 +35,34 @@ const long_course: List<Control> = List.filled_by(30, index => 31 + index)
 test "on a long course, skipping a stretch is blamed on just those controls" {
   from = each(0..30)
   to = each(from + 1..=30)
-  var punches = copy long_course
-  punches.remove_range(from, to)
-  expect find(long_course, punches)
+  var codes = copy long_course
+  codes.remove_range(from, to)
+  expect find(long_course, codes)
     == List.filled_by(to - from, i => missing(from + i, 31 + from + i))
 }
 
 test "on a long course, a control that was taken too soon is the only fault" {
   index = each(1..30)
-  var punches = copy long_course
-  control = punches.remove(index)
-  punches.insert(each(0..index), control)
-  expect find(long_course, punches) == [misplaced(index, control)]
+  var codes = copy long_course
+  control = codes.remove(index)
+  codes.insert(each(0..index), control)
+  expect find(long_course, codes) == [misplaced(index, control)]
 }
 
 test "on a long course, so is one that was put off past two others or more" {
   index = each(0..28)
-  var punches = copy long_course
-  control = punches.remove(index)
-  punches.insert(each(index + 2..30), control)
-  expect find(long_course, punches) == [misplaced(index, control)]
+  var codes = copy long_course
+  control = codes.remove(index)
+  codes.insert(each(index + 2..30), control)
+  expect find(long_course, codes) == [misplaced(index, control)]
 }
 
-// Every list of up to `size` codes from 1 to `codes`.
-fn all_lists(size: Int, codes: Int) -> List<List<Control>> {
+// Every list of up to `size` codes from 1 to `highest`.
+fn all_lists(size: Int, highest: Int) -> List<List<Control>> {
   var lists: List<List<Control>> = [[]]
   if size == 0 { return lists }
-  for rest in all_lists(size - 1, codes) {
-    for code in 1..=codes {
+  for rest in all_lists(size - 1, highest) {
+    for code in 1..=highest {
       var list = copy rest
       list.push(code)
       lists.push(list)
@@ -73,7 +73,7 @@ fn all_lists(size: Int, codes: Int) -> List<List<Control>> {
 }
 
 // Tries leaving out every combination of controls.
-fn fewest_to_excuse(controls: [Control], punches: [Control]) -> Int {
+fn fewest_to_excuse(controls: [Control], codes: [Control]) -> Int {
   var fewest = controls.size
   for subset in 0..(1 << controls.size) {
     var kept = List<Control>()
@@ -81,7 +81,7 @@ fn fewest_to_excuse(controls: [Control], punches: [Control]) -> Int {
       if ((subset >> index) & 1) == 1 { kept.push(control) }
     }
 
-    if completes(kept, punches) { fewest = min(fewest, controls.size - kept.size) }
+    if completes(kept, codes) { fewest = min(fewest, controls.size - kept.size) }
   }
 
   fewest
@@ -90,15 +90,15 @@ fn fewest_to_excuse(controls: [Control], punches: [Control]) -> Int {
 test "on every small course, the faults explain the punches and are as few as can be" {
   cards = all_lists(5, 4)  // No course has control 4.
   for controls in all_lists(4, 3) {
-    for punches in cards {
-      faults = find(controls, punches)
+    for codes in cards {
+      faults = find(controls, codes)
       var credited = copy controls
       for fault in reverse faults { _ = credited.remove(fault.index) }
-      expect completes(credited, punches)
-      expect faults.size == fewest_to_excuse(controls, punches)
+      expect completes(credited, codes)
+      expect faults.size == fewest_to_excuse(controls, codes)
 
       for code in 1..=3 {
-        shortfall = controls.count(each => each == code) - punches.count(each => each == code)
+        shortfall = controls.count(each => each == code) - codes.count(each => each == code)
         expect faults.count(fault => fault.control == code and fault.kind is :missing)
           == max(shortfall, 0)
       }

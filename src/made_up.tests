@@ -9,17 +9,17 @@ pub fn any_control(edit rng: Rng) -> Control { 31 + rng.below(6) }
 
 type Blunder = skips | strays | wrong_flag | swaps | punches_twice | runs_backward | gives_up
 
-fn commit(blunder: Blunder, edit punches: List<Control>, edit rng: Rng) {
-  if punches.is_empty() { return }
-  at = rng.below(punches.size)
+fn commit(blunder: Blunder, edit codes: List<Control>, edit rng: Rng) {
+  if codes.is_empty() { return }
+  at = rng.below(codes.size)
   match blunder {
-    :skips => _ = punches.remove(at)
-    :strays => punches.insert(rng.below(punches.size + 1), any_control(edit rng))
-    :wrong_flag => punches[at] = any_control(edit rng)
-    :swaps => punches.swap(at, rng.below(punches.size))
-    :punches_twice => punches.insert(at, punches[at])
-    :runs_backward => punches[at..].reverse()
-    :gives_up => punches.truncate(at)
+    :skips => _ = codes.remove(at)
+    :strays => codes.insert(rng.below(codes.size + 1), any_control(edit rng))
+    :wrong_flag => codes[at] = any_control(edit rng)
+    :swaps => codes.swap(at, rng.below(codes.size))
+    :punches_twice => codes.insert(at, codes[at])
+    :runs_backward => codes[at..].reverse()
+    :gives_up => codes.truncate(at)
   }
 }
 
@@ -27,14 +27,14 @@ fn commit(blunder: Blunder, edit punches: List<Control>, edit rng: Rng) {
 const overruns = [-600, -599, -1, 0, 1, 59, 60, 61, 120, 121, 900]
 
 pub fn made_up_runner(name: Str, course: Course, edit rng: Rng) -> Runner {
-  var punches = copy course.controls
+  var codes = copy course.controls
   for _ in 0..rng.below(4) {
-    commit(Blunder.all[rng.below(Blunder.all.size)], edit punches, edit rng)
+    commit(Blunder.all[rng.below(Blunder.all.size)], edit codes, edit rng)
   }
 
   // Some notice, and go round again from partway.
   if rng.chance(0.2) {
-    punches.extend(course.controls[rng.below(course.controls.size)..])
+    codes.extend(course.controls[rng.below(course.controls.size)..])
   }
 
   time = course.time_limit + overruns[rng.below(overruns.size)]
@@ -44,7 +44,7 @@ pub fn made_up_runner(name: Str, course: Course, edit rng: Rng) -> Runner {
     name,
     start: if has_finished or rng.chance(0.5) { start } else { none },
     time: if has_finished { time } else { none },
-    punches: timed(punches, start, time, edit rng),
+    punches: timed(codes, start, time, edit rng),
   }
 }
 

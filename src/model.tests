@@ -16,7 +16,7 @@ pub fn club_lines(course: Course) -> List<Line> {
   cards = course.runners.map(runner => Card {
     name: runner.name,
     time: runner.time,
-    punches: runner.punches.map(punch => punch.control),
+    codes: runner.punches.map(punch => punch.control),
   })
 
   ClubRanking.rank(course.controls, course.time_limit, cards)
@@ -64,13 +64,13 @@ fn entry(runner: Runner, controls: [Control]) -> Text {
   if faults.is_empty() { "" } else { "  {runner.name} mispunched ({clock(time)})\n{faults}" }
 }
 
-fn fault_lines(controls: [Control], punches: [Control]) -> Text {
-  if punches.is_empty() { return "    missing: every control\n" }
+fn fault_lines(controls: [Control], codes: [Control]) -> Text {
+  if codes.is_empty() { return "    missing: every control\n" }
 
   var missing = List<Text>(), out_of_order = List<Text>()
-  blamed = blamed_positions(controls, punches)
+  blamed = blamed_positions(controls, codes)
   for index in blamed {
-    edit list = if is_missing(index, blamed, controls, punches) { missing } else { out_of_order }
+    edit list = if is_missing(index, blamed, controls, codes) { missing } else { out_of_order }
     list.push("{controls[index]} ({ordinal(index + 1)})")
   }
 
@@ -80,19 +80,18 @@ fn fault_lines(controls: [Control], punches: [Control]) -> Text {
   text
 }
 
-pub fn is_missing(index: Int, blamed: [Int], controls: [Control], punches: [Control]) -> Bool {
+pub fn is_missing(index: Int, blamed: [Int], controls: [Control], codes: [Control]) -> Bool {
   control = controls[index]
-  shortfall = controls.count(code => code == control) - punches.count(code => code == control)
+  shortfall = controls.count(code => code == control) - codes.count(code => code == control)
   blamed.count(other => other > index and controls[other] == control) < shortfall
 }
 
 // Credits each control in turn with its next punch, unless that would cost more credits later.
-pub fn blamed_positions(controls: [Control], punches: [Control]) -> List<Int> {
-  var blamed = List<Int>(), used = 0, wanted = most_credits(controls, punches)
+pub fn blamed_positions(controls: [Control], codes: [Control]) -> List<Int> {
+  var blamed = List<Int>(), used = 0, wanted = most_credits(controls, codes)
   for index, control in controls {
-    if punches[used..].find_where(punch => punch == control) is some(at)
-        and (at == 0
-          or 1 + most_credits(controls[index + 1..], punches[used + at + 1..]) == wanted) {
+    if codes[used..].find_where(code => code == control) is some(at)
+        and (at == 0 or 1 + most_credits(controls[index + 1..], codes[used + at + 1..]) == wanted) {
       used += at + 1
       wanted -= 1
     } else {
@@ -103,12 +102,12 @@ pub fn blamed_positions(controls: [Control], punches: [Control]) -> List<Int> {
   blamed
 }
 
-fn most_credits(controls: [Control], punches: [Control]) -> Int {
+fn most_credits(controls: [Control], codes: [Control]) -> Int {
   // `needed[n]` is the fewest punches that earn n credits from the controls so far.
   var needed: List<Int> = [0]
   for control in controls {
     for credits in reverse 0..needed.size {
-      at = punches[needed[credits]..].find_where(punch => punch == control) else continue
+      at = codes[needed[credits]..].find_where(code => code == control) else continue
       end = needed[credits] + at + 1
       if credits + 1 == needed.size { needed.push(end) }
       needed[credits + 1] = min(needed[credits + 1], end)

@@ -3,7 +3,7 @@ must only panic explicitly
 
 import ./event { Control, Punch, Runner, Seconds, is_before_start }
 import ./faults { Fault, Kind }
-import ./punches { are_visits }
+import ./punches { pick_in_order }
 import ./visits { are_shifted, Visit, blame_only, take_earliest, take_preferred, use_each_once }
 
 part proofs/splits
@@ -58,7 +58,7 @@ pub fn for_runner(runner: Runner, controls: [Control], found: [Fault]) -> Timing
 // True if the runner visited every control in order, without the help of an old punch.
 spec fn completed_today(runner: Runner, controls: [Control]) -> Bool {
   any today: [Int] {
-    are_visits(today, controls, runner.codes())
+    pick_in_order(today, controls, runner.codes())
       and every at in today { not is_before_start(runner.punches[at], runner) }
   }
 }

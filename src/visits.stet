@@ -4,7 +4,7 @@ must only panic explicitly
 import ./event { Control }
 import ./faults { Fault, Kind, credited_from }
 import ./punches {
-  are_visits, completes, earlier_punches_are_harmless, first_punch_decides, visited_in_order,
+  completes, earlier_punches_are_harmless, first_punch_decides, pick_in_order, visited_in_order,
 }
 
 part proofs/visits
@@ -24,22 +24,22 @@ spec fn after_last(visits: [Visit]) -> Int {
 }
 
 // Each visit that has a punch has the earliest of its control after the punch last taken.
-pub spec fn take_earliest(visits: [Visit], controls: [Control], punches: [Control]) -> Bool {
+pub spec fn take_earliest(visits: [Visit], controls: [Control], codes: [Control]) -> Bool {
   every index, visit in visits {
     if visit is :punched(at) {
-      after_last(visits[..index]) <= at < punches.size
-        and controls.get(index) == punches[at]
-        and every earlier in after_last(visits[..index])..at { punches[earlier] != punches[at] }
+      after_last(visits[..index]) <= at < codes.size
+        and controls.get(index) == codes[at]
+        and every earlier in after_last(visits[..index])..at { codes[earlier] != codes[at] }
     }
   }
 }
 
 // True if the punch `at` is of the first control in `left`, and those after it complete the rest.
-spec fn can_take(at: Int, left: [Control], punches: [Control]) -> Bool {
-  0 <= at < punches.size
+spec fn can_take(at: Int, left: [Control], codes: [Control]) -> Bool {
+  0 <= at < codes.size
     and left.size > 0
-    and punches[at] == left[0]
-    and visited_in_order(left[1..], punches[at + 1..])
+    and codes[at] == left[0]
+    and visited_in_order(left[1..], codes[at + 1..])
 }
 
 // Of the punches from `from` on that the visit can take, `at` is today's earliest. If they're all
@@ -48,17 +48,17 @@ spec fn is_preferred(
   at: Int,
   from: Int,
   left: [Control],
-  punches: [Control],
+  codes: [Control],
   old_flags: [Bool],
 ) -> Bool {
-  old_flags.size == punches.size
+  old_flags.size == codes.size
     and 0 <= from <= at
-    and can_take(at, left, punches)
+    and can_take(at, left, codes)
     and (every earlier in from..at {
-      if punches[earlier] == punches[at] { old_flags[earlier] and not old_flags[at] }
+      if codes[earlier] == codes[at] { old_flags[earlier] and not old_flags[at] }
     })
-    and (every later in at..punches.size {
-      if old_flags[at] and not old_flags[later] { not can_take(later, left, punches) }
+    and (every later in at..codes.size {
+      if old_flags[at] and not old_flags[later] { not can_take(later, left, codes) }
     })
 }
 
@@ -66,7 +66,7 @@ spec fn is_preferred(
 pub spec fn take_preferred(
   visits: [Visit],
   controls: [Control],
-  punches: [Control],
+  codes: [Control],
   old_flags: [Bool],
   found: [Fault],
 ) -> Bool {
@@ -76,9 +76,9 @@ pub spec fn take_preferred(
         at,
         after_last(visits[..index]),
         credited_from(found, controls, index),
-        punches,
+        codes,
         old_flags,
-      ) and controls.get(index) == punches[at]
+      ) and controls.get(index) == codes[at]
     }
   }
 }
@@ -103,21 +103,21 @@ pub spec fn use_each_once(visits: [Visit], others: [Size], size: Int) -> Bool {
 // `old_flags` says which of the punches were made before the runner's start.
 pub fn match_up(
   controls: [Control],
-  punches: [Control],
+  codes: [Control],
   old_flags: [Bool],
   found: [Fault],
 ) -> Matching {
-  proved require old_flags.size == punches.size, faults.are_right(found, controls, punches)
+  proved require old_flags.size == codes.size, faults.are_right(found, controls, codes)
   claim result.visits.size == controls.size
   claim blame_only(result.visits, found)
-  claim take_preferred(result.visits, controls, punches, old_flags, found)
-  claim if not old_flags.has(true) { take_earliest(result.visits, controls, punches) }
-  claim use_each_once(result.visits, result.others, punches.size)
+  claim take_preferred(result.visits, controls, codes, old_flags, found)
+  claim if not old_flags.has(true) { take_earliest(result.visits, controls, codes) }
+  claim use_each_once(result.visits, result.others, codes.size)
 
   credited = faults.credited(found, controls)
   var visits = List<Visit>(), others = List<Size>(), at = 0, done = 0
   for index in 0..controls.size {
-    invariant visits.size == index and at == after_last(visits) and at <= punches.size
+    invariant visits.size == index and at == after_last(visits) and at <= codes.size
     invariant every fault in found {
       if fault.index < index { visits[fault.index] == :blamed(fault.kind) }
     }
@@ -132,8 +132,8 @@ pub fn match_up(
       and credited[done..] == credited_from(found, controls, index)
 
     // Each choice leaves enough punches for the visits that remain.
-    invariant visited_in_order(credited[done..], punches[at..])
-    invariant take_preferred(visits, controls, punches, old_flags, found)
+    invariant visited_in_order(credited[done..], codes[at..])
+    invariant take_preferred(visits, controls, codes, old_flags, found)
     invariant use_each_once(visits, others, at)
 
     if found.first_where(fault => fault.index == index) is some(fault) {
@@ -141,7 +141,7 @@ pub fn match_up(
       continue
     }
 
-    chosen = choose(credited[done..], punches, old_flags, at)
+    chosen = choose(credited[done..], codes, old_flags, at)
     for passed in at..chosen {
       invariant use_each_once(visits, others, passed)
 
@@ -153,7 +153,7 @@ pub fn match_up(
     done += 1
   }
 
-  for rest in at..punches.size {
+  for rest in at..codes.size {
     invariant every other in others { other < rest }
 
     others.push(rest)
@@ -163,32 +163,32 @@ pub fn match_up(
 }
 
 // Returns the punch, from `from` on, for the first of the visits that are `left`.
-fn choose(left: [Control], punches: [Control], old_flags: [Bool], from: Size) -> Size {
-  proved require old_flags.size == punches.size, left.size > 0, from <= punches.size
-  proved require visited_in_order(left, punches[from..])
-  claim is_preferred(result, from, left, punches, old_flags)
+fn choose(left: [Control], codes: [Control], old_flags: [Bool], from: Size) -> Size {
+  proved require old_flags.size == codes.size, left.size > 0, from <= codes.size
+  proved require visited_in_order(left, codes[from..])
+  claim is_preferred(result, from, left, codes, old_flags)
 
   var earliest = from
-  while punches[earliest] != left[0] {
-    proof first_punch_decides(left, punches[earliest..])
+  while codes[earliest] != left[0] {
+    proof first_punch_decides(left, codes[earliest..])
     earliest += 1
   }
 
-  proof first_punch_decides(left, punches[earliest..])
+  proof first_punch_decides(left, codes[earliest..])
   if not old_flags[earliest] { return earliest }
 
-  for at in earliest..punches.size {
-    if punches[at] == left[0] and not old_flags[at] {
+  for at in earliest..codes.size {
+    if codes[at] == left[0] and not old_flags[at] {
       // If this one is too late, so is any after it.
-      prove every later in at..punches.size {
-        if can_take(later, left, punches) { can_take(at, left, punches) }
+      prove every later in at..codes.size {
+        if can_take(later, left, codes) { can_take(at, left, codes) }
       } by {
-        earlier_punches_are_harmless(left[1..], punches, at + 1, later + 1)
+        earlier_punches_are_harmless(left[1..], codes, at + 1, later + 1)
       }
 
       // The sheet counts old punches too, and the slip can't blame a visit that the sheet doesn't.
       // So today's punch is only taken if it leaves one for each later visit.
-      return if completes(left[1..], punches[at + 1..]) { at } else { earliest }
+      return if completes(left[1..], codes[at + 1..]) { at } else { earliest }
     }
   }
 

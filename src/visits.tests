@@ -1,7 +1,7 @@
 // `old_at` has the positions of the old punches.
-fn matched(controls: [Control], punches: [Control], old_at: [Int] = []) -> Matching {
-  old_flags = List.filled_by(punches.size, at => old_at.has(at))
-  match_up(controls, punches, old_flags, faults.find(controls, punches))
+fn matched(controls: [Control], codes: [Control], old_at: [Int] = []) -> Matching {
+  old_flags = List.filled_by(codes.size, at => old_at.has(at))
+  match_up(controls, codes, old_flags, faults.find(controls, codes))
 }
 
 test "a visit takes the earliest punch after the one last taken" {

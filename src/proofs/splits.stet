@@ -52,7 +52,7 @@ proof fn same_elapsed(
   prove every today: [Int] {
     every first: [Visit] {
       every second: [Visit] {
-        if are_visits(today, controls, cleared.codes())
+        if pick_in_order(today, controls, cleared.codes())
             and (every at in today { not is_before_start(cleared.punches[at], cleared) })
             and follow_from(before, first, cleared, controls)
             and follow_from(after, second, uncleared, controls) {

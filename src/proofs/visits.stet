@@ -9,14 +9,14 @@ pub spec fn are_shifted(cleared: [Visit], uncleared: [Visit], front: Int, count:
 }
 
 // Each of a course's visits in order can be taken, since the later ones complete the rest.
-proof fn can_take_visit(today: [Int], controls: [Control], punches: [Control], index: Int) {
-  require are_visits(today, controls, punches), 0 <= index < controls.size
-  claim can_take(today[index], controls[index..], punches)
+proof fn can_take_visit(today: [Int], controls: [Control], codes: [Control], index: Int) {
+  require pick_in_order(today, controls, codes), 0 <= index < controls.size
+  claim can_take(today[index], controls[index..], codes)
 
-  prove are_visits(
+  prove pick_in_order(
     today[index + 1..].map(at => at - today[index] - 1),
     controls[index..][1..],
-    punches[today[index] + 1..],
+    codes[today[index] + 1..],
   )
 }
 
@@ -25,20 +25,20 @@ pub proof fn old_front_is_passed_over(
   cleared: [Visit],
   uncleared: [Visit],
   controls: [Control],
-  punches: [Control],
+  codes: [Control],
   old_flags: [Bool],
   front: Int,
   today: [Int],
   count: Int,
 ) {
-  require 0 <= front <= punches.size, old_flags.size == punches.size
+  require 0 <= front <= codes.size, old_flags.size == codes.size
   require every i in 0..front { old_flags[i] }
-  require are_visits(today, controls, punches[front..])
+  require pick_in_order(today, controls, codes[front..])
   require every at in today { not old_flags[front..][at] }
   require cleared.size == controls.size, blame_only(cleared, [])
   require uncleared.size == controls.size, blame_only(uncleared, [])
-  require take_preferred(cleared, controls, punches[front..], old_flags[front..], [])
-  require take_preferred(uncleared, controls, punches, old_flags, [])
+  require take_preferred(cleared, controls, codes[front..], old_flags[front..], [])
+  require take_preferred(uncleared, controls, codes, old_flags, [])
   require 0 <= count <= controls.size
   decreases count
   claim are_shifted(cleared, uncleared, front, count)
@@ -46,8 +46,8 @@ pub proof fn old_front_is_passed_over(
 
   if count > 0 {
     index = count - 1
-    old_front_is_passed_over(cleared, uncleared, controls, punches, old_flags, front, today, index)
+    old_front_is_passed_over(cleared, uncleared, controls, codes, old_flags, front, today, index)
     faults.all_are_credited(controls, index)
-    can_take_visit(today, controls, punches[front..], index)
+    can_take_visit(today, controls, codes[front..], index)
   }
 }
