@@ -59,7 +59,8 @@ fn describe(failure: penalties.Failure) -> Text {
   }
 }
 
-fn course_sheet(course: Course, as_slips: Bool) -> Text {
+// Returns the course's part of the sheet, or its slips.
+fn course_output(course: Course, as_slips: Bool) -> Text {
   outcome = results.for_course(course) catch e {
     fail Failure { problem: :bad_penalties, message: "{course.name}: {describe(e)}" }
   }
@@ -68,7 +69,7 @@ fn course_sheet(course: Course, as_slips: Bool) -> Text {
 }
 
 fn run(options: Options) {
-  // After a mistake in a file, or a penalty that's rejected or late, no sheet is printed.
+  // After a mistake in a file, or a penalty that's rejected or late, no sheet or slip is printed.
   claim before io.write_stdout(_) {
     input.read_courses never failed
       and input.read_runners never failed
@@ -94,8 +95,8 @@ fn run(options: Options) {
   courses = read_file(options.runners, text => input.read_runners(text, empty_courses))
 
   // Nothing is printed until every course's penalties have been accepted.
-  sheets = courses.map(course => course_sheet(course, options.splits))
-  io.write_stdout(sheets.join("\n\n")) catch e {
+  outputs = courses.map(course => course_output(course, options.splits))
+  io.write_stdout(outputs.join("\n\n")) catch e {
     fail Failure { problem: :output_lost, message: "the sheet is incomplete: {e}" }
   }
 

@@ -7,9 +7,9 @@ import ./names
 import ./punches { visited_in_order }
 import ./ranking { is_ranked }
 import ./results { Results }
-import ./sheet
 import ./splits { Elapsed, Other, Timing }
 import ./times
+import ./wording
 
 type Slip { runner: Runner, outcome: Text, timing: Timing }
 
@@ -22,7 +22,7 @@ pub fn format(course: Course, results: Results) -> Text {
     leg => legs.compare(slips.map(slip => slip.timing.splits[leg])),
   )
 
-  var text = sheet.heading(course)
+  var text = wording.heading(course)
   for at, slip in slips {
     text += "\n{names.printable(slip.runner.name)}: {slip.outcome}\n"
     if slip.runner.punches.is_empty() { continue }
@@ -53,7 +53,7 @@ fn in_sheet_order(course: Course, results: Results) -> List<Slip> {
     proof faults.clean_run_has_none(course.controls, runner.codes())
     slips.push(Slip {
       runner,
-      outcome: "place {sheet.place_at(results.placings, at)}",
+      outcome: "place {wording.place_at(results.placings, at)}",
       timing: splits.for_runner(runner, course.controls, []),
     })
   }
@@ -61,7 +61,7 @@ fn in_sheet_order(course: Course, results: Results) -> List<Slip> {
   for entry in results.unplaced {
     slips.push(Slip {
       runner: entry.runner,
-      outcome: if entry.runner.time is none { "did not finish" } else { "mispunched" },
+      outcome: wording.why_unplaced(entry.runner),
       timing: splits.for_runner(entry.runner, course.controls, entry.faults),
     })
   }
@@ -78,13 +78,13 @@ fn legs_table(course: Course, elapsed: [Elapsed], standings: [Standing?]) -> Tex
       match reading {
         :time(seconds) => times.format(seconds)
         :unknown => "-"
-        :blamed(kind) => sheet.label(kind)
+        :blamed(kind) => wording.fault_label(kind)
       },
     ]
 
     if standings[leg] is some(standing) {
       row.push(times.format(standing.split))
-      row.push(sheet.marked(standing.rank, standing.is_tied))
+      row.push(wording.with_tie_mark(standing.rank, standing.is_tied))
       if standing.behind > 0 { row.push("+{times.format(standing.behind)}") }
     }
 

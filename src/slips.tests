@@ -1,3 +1,4 @@
+import ./sheet
 import ./tidy_files { event_from }
 
 fn slips_of(courses: Str, runners: Str) -> Text {
