@@ -2,8 +2,7 @@
 // of the others is a fault.
 import ./event { Control }
 import ./punches {
-  completes, earlier_punch_is_harmless, every_visit_needs_a_punch, first_punch_decides,
-  visited_in_order,
+  completes, every_visit_needs_a_punch, first_punch_decides, visited_from_earlier, visited_in_order,
 }
 
 part proofs/faults
@@ -74,16 +73,6 @@ pub spec fn are_right(faults: [Fault], controls: [Control], codes: [Control]) ->
   (every fault in faults { controls.get(fault.index) == fault.control })
     and is_best_explanation(faults.map(fault => Int(fault.index)), controls, codes)
     and have_right_kinds(faults, controls, codes)
-}
-
-pub proof fn clean_run_has_none(controls: [Control], codes: [Control]) {
-  require visited_in_order(controls, codes)
-  claim are_right([], controls, codes)
-
-  nothing_struck_off(controls, 0)
-  prove every control: Control { controls.count_of(control) <= codes.count_of(control) } by {
-    every_visit_needs_a_punch(controls, codes, control)
-  }
 }
 
 // Returns the faults in course order.

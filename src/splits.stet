@@ -55,47 +55,6 @@ pub fn for_runner(runner: Runner, controls: [Control], found: [Fault]) -> Timing
   Timing { elapsed, splits, others }
 }
 
-// True if the runner visited every control in order, without the help of an old punch.
-spec fn completed_today(runner: Runner, controls: [Control]) -> Bool {
-  any today: [Int] {
-    pick_in_order(today, controls, runner.codes())
-      and every at in today { not is_before_start(runner.punches[at], runner) }
-  }
-}
-
-// True if `uncleared` is the run `cleared`, with `front` old punches put at the front of its card.
-spec fn has_old_front(uncleared: Runner, cleared: Runner, front: Size) -> Bool {
-  uncleared.start == cleared.start
-    and uncleared.time == cleared.time
-    and front <= uncleared.punches.size
-    and uncleared.punches[front..] == cleared.punches
-    and every at in 0..front { is_before_start(uncleared.punches[at], uncleared) }
-}
-
-// A run that was completed today has no faults and the same times, whether or not the card was
-// cleared.
-pub proof fn old_punches_cost_no_splits(
-  cleared: Runner,
-  uncleared: Runner,
-  controls: [Control],
-  front: Size,
-) {
-  require has_old_front(uncleared, cleared, front), completed_today(cleared, controls)
-  claim faults.are_right([], controls, cleared.codes())
-    and faults.are_right([], controls, uncleared.codes())
-  claim if for_runner(cleared, controls, []) returns before
-      and for_runner(uncleared, controls, []) returns after {
-    after.elapsed == before.elapsed and after.splits == before.splits
-  }
-
-  punches.earlier_punches_are_harmless(controls, uncleared.codes(), 0, front)
-  faults.clean_run_has_none(controls, cleared.codes())
-  if for_runner(cleared, controls, []) returns before
-      and for_runner(uncleared, controls, []) returns after {
-    same_elapsed(before.elapsed, after.elapsed, cleared, uncleared, controls, front)
-  }
-}
-
 // Has a flag for each punch on the card.
 fn old_flags_of(runner: Runner) -> List<Bool> {
   claim result == runner.punches.map(punch => is_before_start(punch, runner))
@@ -116,6 +75,48 @@ fn since_start(punch: Punch, runner: Runner) -> Seconds? {
 
   seconds = (try punch.time_of_day()) - (try runner.start)
   if seconds < 0 or (runner.time is some(time) and seconds > time) { none } else { seconds }
+}
+
+fn elapsed_times(matched: [Visit], runner: Runner) -> List<Elapsed> {
+  proved require every visit in matched {
+    if visit is :punched(at) { at < runner.punches.size }
+  }
+
+  claim are_elapsed(result, matched, runner)
+  claim never_go_back(result)
+
+  var rows = List<Elapsed>(), latest = 0
+  for done, visit in matched {
+    invariant rows.size == done and latest == last_shown(rows) and latest >= 0
+
+    // This is why the finish is never earlier than a row above it.
+    invariant if runner.time is some(time) { latest <= time }
+
+    match visit {
+      :blamed(kind) => rows.push(:blamed(kind))
+      :punched(at) => {
+        if since_start(runner.punches[at], runner) is some(seconds) and seconds >= latest {
+          rows.push(:time(seconds))
+          latest = seconds
+        } else {
+          rows.push(:unknown)
+        }
+      }
+    }
+  }
+
+  rows.push(if runner.time is some(time) { :time(time) } else { :unknown })
+  rows
+}
+
+fn differences(rows: [Elapsed]) -> List<Seconds?> {
+  proved require never_go_back(rows)
+  claim are_splits(result, rows)
+
+  List.filled_by(rows.size, leg => {
+    above: Elapsed = if leg == 0 { :time(0) } else { rows[leg - 1] }
+    if (above, rows[leg]) is (:time(begin), :time(end)) { Seconds(end - begin) } else { none }
+  })
 }
 
 spec fn are_others(others: [Other], positions: [Size], runner: Runner) -> Bool {
@@ -160,38 +161,6 @@ spec fn never_go_back(rows: [Elapsed]) -> Bool {
   }
 }
 
-fn elapsed_times(matched: [Visit], runner: Runner) -> List<Elapsed> {
-  proved require every visit in matched {
-    if visit is :punched(at) { at < runner.punches.size }
-  }
-
-  claim are_elapsed(result, matched, runner)
-  claim never_go_back(result)
-
-  var rows = List<Elapsed>(), latest = 0
-  for done, visit in matched {
-    invariant rows.size == done and latest == last_shown(rows) and latest >= 0
-
-    // This is why the finish is never earlier than a row above it.
-    invariant if runner.time is some(time) { latest <= time }
-
-    match visit {
-      :blamed(kind) => rows.push(:blamed(kind))
-      :punched(at) => {
-        if since_start(runner.punches[at], runner) is some(seconds) and seconds >= latest {
-          rows.push(:time(seconds))
-          latest = seconds
-        } else {
-          rows.push(:unknown)
-        }
-      }
-    }
-  }
-
-  rows.push(if runner.time is some(time) { :time(time) } else { :unknown })
-  rows
-}
-
 // A leg has a split just when both its ends have times, so a split never spans two legs.
 spec fn are_splits(splits: [Seconds?], rows: [Elapsed]) -> Bool {
   splits.size == rows.size and every leg in 0..rows.size {
@@ -204,23 +173,43 @@ spec fn are_splits(splits: [Seconds?], rows: [Elapsed]) -> Bool {
   }
 }
 
-fn differences(rows: [Elapsed]) -> List<Seconds?> {
-  proved require never_go_back(rows)
-  claim are_splits(result, rows)
-
-  List.filled_by(rows.size, leg => {
-    above: Elapsed = if leg == 0 { :time(0) } else { rows[leg - 1] }
-    if (above, rows[leg]) is (:time(begin), :time(end)) { Seconds(end - begin) } else { none }
-  })
+// True if the runner visited every control in order, without the help of an old punch.
+spec fn completed_today(runner: Runner, controls: [Control]) -> Bool {
+  any today: [Int] {
+    pick_in_order(today, controls, runner.codes())
+      and every at in today { not is_before_start(runner.punches[at], runner) }
+  }
 }
 
-// With a split for every leg, those up to any row add up to that row's time.
-proof fn splits_add_up(splits: [Seconds?], rows: [Elapsed], leg: Int) {
-  require are_splits(splits, rows), 0 <= leg < rows.size
-  decreases leg
-  claim if splits.all(split => split is not none) {
-    rows[leg] is :time(end) and splits[..leg + 1].sum(split => split else 0) == end
+// True if `uncleared` is the run `cleared`, with `front` old punches put at the front of its card.
+spec fn has_old_front(uncleared: Runner, cleared: Runner, front: Size) -> Bool {
+  uncleared.start == cleared.start
+    and uncleared.time == cleared.time
+    and front <= uncleared.punches.size
+    and uncleared.punches[front..] == cleared.punches
+    and every at in 0..front { is_before_start(uncleared.punches[at], uncleared) }
+}
+
+// Promise: a run that was completed today has no faults and the same times, whether or not the card
+// was cleared.
+pub proof fn old_punches_cost_no_splits(
+  cleared: Runner,
+  uncleared: Runner,
+  controls: [Control],
+  front: Size,
+) {
+  require has_old_front(uncleared, cleared, front), completed_today(cleared, controls)
+  claim faults.are_right([], controls, cleared.codes())
+    and faults.are_right([], controls, uncleared.codes())
+  claim if for_runner(cleared, controls, []) returns before
+      and for_runner(uncleared, controls, []) returns after {
+    after.elapsed == before.elapsed and after.splits == before.splits
   }
 
-  if leg > 0 { splits_add_up(splits, rows, leg - 1) }
+  punches.visited_from_earlier(controls, uncleared.codes(), 0, front)
+  faults.clean_run_has_none(controls, cleared.codes())
+  if for_runner(cleared, controls, []) returns before
+      and for_runner(uncleared, controls, []) returns after {
+    same_elapsed(before.elapsed, after.elapsed, cleared, uncleared, controls, front)
+  }
 }

@@ -4,7 +4,7 @@ must only panic explicitly
 import ./event { Control }
 import ./faults { Fault, Kind, credited_from }
 import ./punches {
-  completes, earlier_punches_are_harmless, first_punch_decides, pick_in_order, visited_in_order,
+  completes, first_punch_decides, pick_in_order, visited_from_earlier, visited_in_order,
 }
 
 part proofs/visits
@@ -183,7 +183,7 @@ fn choose(left: [Control], codes: [Control], old_flags: [Bool], from: Size) -> S
       prove every later in at..codes.size {
         if can_take(later, left, codes) { can_take(at, left, codes) }
       } by {
-        earlier_punches_are_harmless(left[1..], codes, at + 1, later + 1)
+        visited_from_earlier(left[1..], codes, at + 1, later + 1)
       }
 
       // The sheet counts old punches too, and the slip can't blame a visit that the sheet doesn't.

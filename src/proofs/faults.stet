@@ -103,7 +103,7 @@ proof fn fits_sooner(blamed: [Int], controls: [Control], codes: [Control], index
   claim if fits(blamed, controls, codes, index, at + 1) { fits(blamed, controls, codes, index, at) }
 
   fits_is_visited(blamed, controls, codes, index, at)
-  earlier_punch_is_harmless(struck_off(controls, blamed, index), codes[at..])
+  visited_from_earlier(struck_off(controls, blamed, index), codes, at, at + 1)
 }
 
 proof fn walk_fits(controls: [Control], codes: [Control], index: Int, at: Int) {
@@ -305,4 +305,14 @@ pub proof fn all_are_credited(controls: [Control], from: Int) {
   claim credited_from([], controls, from) == controls[from..]
 
   nothing_struck_off(controls, from)
+}
+
+pub proof fn clean_run_has_none(controls: [Control], codes: [Control]) {
+  require visited_in_order(controls, codes)
+  claim are_right([], controls, codes)
+
+  nothing_struck_off(controls, 0)
+  prove every control: Control { controls.count_of(control) <= codes.count_of(control) } by {
+    every_visit_needs_a_punch(controls, codes, control)
+  }
 }

@@ -1,5 +1,16 @@
-// Why visits that take the same punches show the same times.
+// Why the splits add up, and why visits that take the same punches show the same times.
 part of splits
+
+// With a split for every leg, those up to any row add up to that row's time.
+proof fn splits_add_up(splits: [Seconds?], rows: [Elapsed], leg: Int) {
+  require are_splits(splits, rows), 0 <= leg < rows.size
+  decreases leg
+  claim if splits.all(split => split is not none) {
+    rows[leg] is :time(end) and splits[..leg + 1].sum(split => split else 0) == end
+  }
+
+  if leg > 0 { splits_add_up(splits, rows, leg - 1) }
+}
 
 proof fn same_rows(
   before: [Elapsed],
