@@ -2,6 +2,8 @@
 import ./event { Runner, Seconds }
 import ./penalties { Penalty }
 
+part proofs/ranking
+
 pub data Finisher { runner: Runner, time: Seconds, penalty: Penalty }
 pub data Placing { place: Int, finisher: Finisher }
 
@@ -39,10 +41,4 @@ pub fn rank(finishers: [Finisher]) -> List<Placing> {
     place: 1 + totals.count(total => total < finisher.total()),
     finisher,
   })
-}
-
-// Counting better totals gives places that compare just as the totals do.
-pub proof fn places_follow_totals(placings: [Placing], a: Placing, b: Placing) {
-  require is_ranked(placings), placings.has(a), placings.has(b)
-  claim (a.place < b.place) == (a.finisher.total() < b.finisher.total())
 }

@@ -47,10 +47,7 @@ pub fn for_course(course: Course) -> Results {
 
   // Everyone appears once, with a place if they earned one and without if they didn't.
   claim if succeeds {
-    is_permutation(
-      result.placings.map(placing => placing.finisher.runner),
-      course.runners.filter(runner => earns_place(runner, course.controls)),
-    )
+    is_permutation(result.placings.map(placing => placing.finisher.runner), qualifiers(course))
   }
 
   claim if succeeds {
@@ -101,18 +98,9 @@ pub fn for_course(course: Course) -> Results {
   others = course.runners.filter(runner => not earns_place(runner, course.controls))
   finishers = with_penalties(qualified, course.time_limit)
   placings = ranking.rank(finishers)
-
-  spec ranked = placings.map(placing => placing.finisher)
-  proof permutation_map(ranked, finishers, finisher => finisher.runner)
-  prove ranked.map(finisher => finisher.runner) == placings.map(placing => placing.finisher.runner)
-  proof permutation_map(ranked, finishers, finisher => (finisher.runner, Int(finisher.penalty)))
   prove qualified == qualifiers(course)
-  prove every placing in placings { finishers.has(placing.finisher) }
-  prove every a in placings {
-    every b in placings {
-      (a.place < b.place) == (a.finisher.total() < b.finisher.total())
-    }
-  }
+  proof ranking.same_finishers(placings, finishers)
+  proof ranking.places_follow_totals(placings)
 
   unplaced =
     others.map(runner => Unplaced { runner, faults: faults.find(course.controls, runner.codes()) })
@@ -133,6 +121,10 @@ spec fn is_charged_fairly(finisher: Finisher, time_limit: Seconds) -> Bool {
 
 fn with_penalties(runners: [Runner], time_limit: Seconds) -> List<Finisher> {
   claim if succeeds { result.map(finisher => finisher.runner) == runners }
+  claim if succeeds {
+    any ClubPenalties.calculate returned :ok(answer) { are_charged(result, runners, answer) }
+  }
+
   claim if succeeds {
     every finisher in result { is_charged_fairly(finisher, time_limit) }
   }
