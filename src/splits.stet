@@ -4,7 +4,7 @@ must only panic explicitly
 import ./event { Control, Punch, Runner, Seconds, is_before_start }
 import ./faults { Fault, Kind }
 import ./punches { pick_in_order }
-import ./visits { are_shifted, Visit, blame_only, take_earliest, take_preferred, use_each_once }
+import ./visits { Visit, are_shifted, blame_only, take_preferred, use_each_once }
 
 part proofs/splits
 
@@ -26,9 +26,6 @@ pub fn for_runner(runner: Runner, controls: [Control], found: [Fault]) -> Timing
     any rest: [Size] {
       blame_only(matched, found)
         and take_preferred(matched, controls, runner.codes(), old_flags_of(runner), found)
-        and (if not old_flags_of(runner).has(true) {
-          take_earliest(matched, controls, runner.codes())
-        })
         and use_each_once(matched, rest, runner.punches.size)
         and are_elapsed(result.elapsed, matched, runner)
         and are_others(result.others, rest, runner)

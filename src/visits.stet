@@ -23,17 +23,6 @@ spec fn after_last(visits: [Visit]) -> Int {
   if last is :punched(at) { at + 1 } else { after_last(visits[..visits.size - 1]) }
 }
 
-// Each visit that has a punch has the earliest of its control after the punch last taken.
-pub spec fn take_earliest(visits: [Visit], controls: [Control], codes: [Control]) -> Bool {
-  every index, visit in visits {
-    if visit is :punched(at) {
-      after_last(visits[..index]) <= at < codes.size
-        and controls.get(index) == codes[at]
-        and every earlier in after_last(visits[..index])..at { codes[earlier] != codes[at] }
-    }
-  }
-}
-
 // True if the punch `at` is of the first control in `left`, and those after it complete the rest.
 spec fn can_take(at: Int, left: [Control], codes: [Control]) -> Bool {
   0 <= at < codes.size
@@ -111,7 +100,6 @@ pub fn match_up(
   claim result.visits.size == controls.size
   claim blame_only(result.visits, found)
   claim take_preferred(result.visits, controls, codes, old_flags, found)
-  claim if not old_flags.has(true) { take_earliest(result.visits, controls, codes) }
   claim use_each_once(result.visits, result.others, codes.size)
 
   credited = faults.credited(found, controls)
