@@ -1,5 +1,6 @@
 import random
-import ./made_up { respelled, untimed }
+import ./disguises { respelled }
+import ./made_up { untimed }
 import ./rows { Mistake }
 import ./tidy_files { event_from, on_two_courses }
 

@@ -1,4 +1,4 @@
-// Makes up events with plenty of lost and confused runners, and writes them as the two files.
+// Makes up events with plenty of lost and confused runners.
 import random { Rng }
 import ./event { Control, Course, Punch, Runner, Seconds, max_seconds }
 
@@ -103,144 +103,4 @@ pub fn made_up_event(edit rng: Rng) -> List<Course> {
   }
 
   courses
-}
-
-pub fn courses_csv(courses: [Course], edit rng: Rng) -> Text {
-  var rows = List<List<Text>>()
-  for course in courses {
-    rows.push([course.name, clock(course.time_limit, edit rng), codes_of(course.controls), "80 m"])
-  }
-
-  untidy_csv(["course", "limit", "controls", "climb"], rows, edit rng)
-}
-
-// The courses are mixed together, but each one's runners stay in order.
-pub fn runners_csv(courses: [Course], edit rng: Rng) -> Text {
-  var turns = List<Int>()
-  for at, course in courses { turns.grow_by(course.runners.size, at) }
-  rng.shuffle(edit turns)
-
-  var rows = List<List<Text>>()
-  for turn, at in turns {
-    runner = courses[at].runners[turns[..turn].count(earlier => earlier == at)]
-    rows.push([
-      runner.name,
-      in_any_spelling(courses[at].name, edit rng),
-      if runner.start is some(start) { clock(start, edit rng) } else { "" },
-      if (runner.start, runner.time) is (some(start), some(time)) {
-        clock(start + time, edit rng)
-      } else {
-        ""
-      },
-      card_of(runner.punches, edit rng),
-      "OK Ravinen, Lund",
-    ])
-  }
-
-  untidy_csv(["runner", "course", "start", "finish", "punches", "club"], rows, edit rng)
-}
-
-fn codes_of(controls: [Control]) -> Text { controls.map(control => "{control}").join(" ") }
-
-fn card_of(punches: [Punch], edit rng: Rng) -> Text {
-  var words = List<Text>()
-  for punch in punches {
-    suffix: Text = if punch.time_of_day() is some(time) { "@{clock(time, edit rng)}" } else { "" }
-    words.push("{punch.control}{suffix}")
-  }
-
-  words.join(" ")
-}
-
-fn clock(seconds: Int, edit rng: Rng) -> Text {
-  hours = (seconds / 3600).zero_pad(rng.between(1, 2))
-  "{hours}:{(seconds % 3600 / 60).zero_pad(2)}:{(seconds % 60).zero_pad(2)}"
-}
-
-// Direction marks, a byte-order mark, joiners, a soft hyphen, a variation selector and a filler.
-pub const invisible_marks = [
-  "\u{200e}",
-  "\u{200f}",
-  "\u{61c}",
-  "\u{202a}",
-  "\u{2069}",
-  "\u{feff}",
-  "\u{200b}",
-  "\u{200d}",
-  "\u{2060}",
-  "\u{ad}",
-  "\u{fe0f}",
-  "\u{3164}",
-]
-
-const spaces = [" ", "  ", "\t", "\u{a0}", "\u{202f}", "\u{3000}"]
-
-// Returns another way to write what a reader would take for the same name.
-pub fn respelled(name: Str, edit rng: Rng) -> Text {
-  var text = ""
-  for letter in " {name} ".chars {
-    if rng.chance(0.1) { text += invisible_marks[rng.below(invisible_marks.size)] }
-    if letter == ' ' { text += spaces[rng.below(spaces.size)] } else { text.push_char(letter) }
-  }
-
-  if rng.chance(0.3) { text.upper_ascii() } else { text }
-}
-
-// All of Unicode's white space, but for LF and CR, which a file can't have in a name.
-const white_space = " \t\u{b}\u{c}\u{85}\u{a0}\u{1680}\u{2000}\u{2001}\u{2002}\u{2003}\u{2004}"
-  + "\u{2005}\u{2006}\u{2007}\u{2008}\u{2009}\u{200a}\u{2028}\u{2029}\u{202f}\u{205f}\u{3000}"
-
-// Makes each space a run of any white space. Some runs have an invisible mark inside them.
-pub fn respaced(name: Str, edit rng: Rng) -> Text {
-  (choices, marks) = (white_space.char_list(), ['\u{200e}', '\u{200b}', '\u{feff}', '\u{ad}'])
-  var text = ""
-  for letter in name.chars {
-    if letter != ' ' {
-      text.push_char(letter)
-      continue
-    }
-
-    for at in 0..rng.between(1, 3) {
-      if at > 0 and rng.chance(0.2) { text.push_char(marks[rng.below(marks.size)]) }
-      text.push_char(choices[rng.below(choices.size)])
-    }
-  }
-
-  text
-}
-
-fn in_any_spelling(name: Str, edit rng: Rng) -> Text {
-  if rng.chance(0.3) { respelled(name, edit rng) } else { name }
-}
-
-// Takes each liberty that NOTES.md allows, at random.
-fn untidy_csv(headings: [Str], rows: [List<Text>], edit rng: Rng) -> Text {
-  var order = List.filled_by(headings.size, column => column)
-  rng.shuffle(edit order)
-  var header = List<Text>()
-  for heading in headings { header.push(in_any_spelling(heading, edit rng)) }
-
-  line_end = if rng.chance(0.5) { "\n" } else { "\r\n" }
-  var text: Text = if rng.chance(0.2) { "\u{feff}" } else { "" }
-  var lines = List<Text>()
-  for at in 0..=rows.size {
-    if rng.chance(0.1) { lines.push(" ,".repeat(rng.below(8))) }
-    row = if at == 0 { header } else { rows[at - 1] }
-    var cells = List<Text>()
-    for column in order { cells.push(untidy_cell(row[column], edit rng)) }
-    lines.push(cells.join(","))
-  }
-
-  text += lines.join(line_end)
-  if rng.chance(0.5) { text += line_end }
-  text
-}
-
-fn untidy_cell(contents: Str, edit rng: Rng) -> Text {
-  cell: Text = if rng.chance(0.1) { " {contents}  " } else { contents }
-  if cell.has(',') or cell.has('"') or rng.chance(0.1) {
-    "\"{cell.replace("\"", "\"\"")}\""
-  } else {
-    cell
-  }
 }

@@ -1,12 +1,14 @@
 // Compares all that the command prints for made-up events with what the slow models expect.
 import random { Rng }
 import server/scenarios { CommandResult, run_command }
+import ./disguises { respaced }
 import ./event { Course, Punch, Seconds, max_seconds }
-import ./made_up { courses_csv, left_over, made_up_event, respaced, runners_csv, timed }
+import ./made_up { left_over, made_up_event, timed }
 import ./main { with_files }
 import ./model { expected_sheet }
 import ./model_slips { expected_slips }
 import ./model_warnings { expected_warnings }
+import ./untidy_files { courses_csv, runners_csv }
 
 fn check_event(courses: [Course], edit rng: Rng) { check_printed_as(courses, courses, edit rng) }
 

@@ -1,5 +1,6 @@
+import ./disguises { invisible_marks }
 import ./event { Runner }
-import ./made_up { invisible_marks, untimed }
+import ./made_up { untimed }
 
 fn sheet_of(runners: [Runner], name: Str = "Long") -> Text {
   course = Course { name, time_limit: 3600, controls: [31, 32, 31, 33], runners: copy runners }
@@ -83,7 +84,9 @@ test "any name is printed alike in the heading, the ranking and the list below i
   check_printed_alike(middle)
 }
 
-test "so is one with an invisible mark" { check_printed_alike(each(invisible_marks)) }
+test "so is one with an invisible mark" {
+  check_printed_alike("{each(invisible_marks.char_list())}")
+}
 
 test "ordinals" {
   numbers: List<Int> = [1, 2, 3, 4, 10, 11, 12, 13, 21, 22, 23, 101, 111]
