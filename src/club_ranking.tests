@@ -1,26 +1,20 @@
 // Compares the ranking with that of the club's real Go module, on made-up events.
 import random
 import ./event { Course }
-import ./made_up { any_control, made_up_runner }
+import ./made_up { few_codes, made_up_course }
 import ./model { club_lines }
 import ./results { Results }
 
-fn made_up_course(seed: Int) -> Course {
+// A short course with many runners has plenty of finishers to rank.
+fn crowded_course(seed: Int) -> Course {
   var rng = random.new(seed)
-  var course = Course {
-    name: "Made up",
-    time_limit: 1800 + rng.below(3600),
-    controls: [],
-    runners: [],
-  }
-
-  for _ in 0..=rng.below(12) { course.controls.push(any_control(edit rng)) }
-  for number in 0..rng.below(60) {
-    runner = made_up_runner("Runner {number}", course, edit rng)
-    course.runners.push(runner)
-  }
-
-  course
+  made_up_course(
+    "Made up",
+    most_controls: 12,
+    code_count: few_codes,
+    most_runners: 59,
+    rng: edit rng,
+  )
 }
 
 fn lines_of(outcome: Results) -> List<Line> {
@@ -33,7 +27,7 @@ fn lines_of(outcome: Results) -> List<Line> {
 }
 
 test "the ranking agrees with the club's on a made-up event" {
-  course = made_up_course(each(0..1000))
+  course = crowded_course(each(0..1000))
   expect lines_of(results.for_course(course)) == club_lines(course)
 }
 
@@ -44,7 +38,7 @@ test "the ranking agrees with the club's on any course at all" (course: Course) 
 test "the made-up events have plenty of ties, penalties, detours and mispunches" {
   var runners = 0, tied = 0, penalized = 0, detoured = 0, missed = 0, misordered = 0
   for seed in 0..100 {
-    course = made_up_course(seed)
+    course = crowded_course(seed)
     Results { placings, unplaced } = results.for_course(course)
     runners += course.runners.size
     tied += placings.count(a => placings.count(b => a.place == b.place) > 1)

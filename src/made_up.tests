@@ -5,7 +5,9 @@ import ./event { Control, Course, Punch, Runner, Seconds, max_seconds }
 pub fn untimed(codes: [Control]) -> List<Punch> { codes.map(control => Punch(control)) }
 
 // With so few codes, most courses repeat a control, and a wrong punch is often on the course.
-pub fn any_control(edit rng: Rng) -> Control { 31 + rng.below(6) }
+pub const few_codes = 6
+
+fn any_control(edit rng: Rng) -> Control { 31 + rng.below(few_codes) }
 
 type Blunder = skips | strays | wrong_flag | swaps | punches_twice | runs_backward | gives_up
 
@@ -26,7 +28,7 @@ fn commit(blunder: Blunder, edit codes: List<Control>, edit rng: Rng) {
 // These make many ties, and fall on each side of the limit and of a started minute.
 const overruns = [-600, -599, -1, 0, 1, 59, 60, 61, 120, 121, 900]
 
-pub fn made_up_runner(name: Str, course: Course, edit rng: Rng) -> Runner {
+fn made_up_runner(name: Str, course: Course, edit rng: Rng) -> Runner {
   var codes = copy course.controls
   for _ in 0..rng.below(4) {
     commit(Blunder.all[rng.below(Blunder.all.size)], edit codes, edit rng)
@@ -80,26 +82,39 @@ pub fn left_over(course: Course, start: Seconds, edit rng: Rng) -> List<Punch> {
 // These need quoting, aren't ASCII, or look like another part of the sheet.
 const names: List<Text> = ["Ann Berg", "Lee, Bo", "Cy \"Fox\" Wu", "Åsa Novák", "=2", "Not placed"]
 
-// Has up to three courses of up to 30 controls. Runners on different courses often share a name.
+// The controls are drawn from `code_count` different codes.
+pub fn made_up_course(
+  name: Str,
+  most_controls: Int,
+  code_count: Int,
+  most_runners: Int,
+  edit rng: Rng,
+) -> Course {
+  var course = Course { name, time_limit: rng.between(601, 7200), controls: [], runners: [] }
+  for _ in 0..rng.between(1, most_controls) { course.controls.push(31 + rng.below(code_count)) }
+  for number in 0..rng.between(0, most_runners) {
+    var runner = made_up_runner("{names[rng.below(names.size)]} {number}", course, edit rng)
+    if rng.chance(0.05) { runner.punches.clear() }
+    course.runners.push(runner)
+  }
+
+  course
+}
+
+// Has up to three courses. Runners on different courses often share a name.
 pub fn made_up_event(edit rng: Rng) -> List<Course> {
   var courses = List<Course>()
   for name in ["Long", "Short, easy", "Öppen"].first_items(rng.between(1, 3)) {
-    var course = Course {
-      name: name,
-      time_limit: rng.between(601, 7200),
-      controls: [],
-      runners: [],
-    }
-
-    codes = if rng.chance(0.5) { 6 } else { 200 }
-    for _ in 0..rng.between(1, 30) { course.controls.push(31 + rng.below(codes)) }
-    for number in 0..rng.below(20) {
-      var runner = made_up_runner("{names[rng.below(names.size)]} {number}", course, edit rng)
-      if rng.chance(0.05) { runner.punches.clear() }
-      course.runners.push(runner)
-    }
-
-    courses.push(course)
+    code_count = if rng.chance(0.5) { few_codes } else { 200 }
+    courses.push(
+      made_up_course(
+        name,
+        most_controls: 30,
+        code_count: code_count,
+        most_runners: 19,
+        rng: edit rng,
+      )
+    )
   }
 
   courses
