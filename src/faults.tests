@@ -49,7 +49,7 @@ test "on a long course, a control that was taken too soon is the only fault" {
   expect find(long_course, codes) == [misplaced(index, control)]
 }
 
-test "on a long course, so is one that was put off past two others or more" {
+test "on a long course, a control that was put off past two others or more is the only fault" {
   index = each(0..28)
   var codes = copy long_course
   control = codes.remove(index)

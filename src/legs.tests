@@ -1,4 +1,6 @@
-test "nobody has a split" { expect compare([none, none]) == [none, none] }
+test "a leg on which nobody has a split has no standings" {
+  expect compare([none, none]) == [none, none]
+}
 
 test "a tie shares a rank and uses up the next, and those without a split don't count" {
   expect compare([90, none, 60, 0, 60]) == [

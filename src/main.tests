@@ -98,8 +98,7 @@ test "a tab in a pasted name is printed as a space" with scenarios {
   })
 }
 
-test "each started minute over the limit costs two, and runners with a penalty can tie"
-    with scenarios {
+test "a started minute over the limit costs two minutes, and equal totals tie" with scenarios {
   courses = "course,limit,controls\nA,0:30:00,31 32 33\n"
   runners = """
     runner,course,start,finish,punches

@@ -15,7 +15,7 @@ test "a problem with a file names it" with scenarios {
   })
 }
 
-test "so does a bad punch time, with its line" with scenarios {
+test "a bad punch time is reported with its file and line" with scenarios {
   mode = each(modes)
   with_files(courses_file, runners_file + " 31@10:61:00", () => {
     expect run_command("{mode}courses runners")
@@ -80,7 +80,7 @@ test "a bad penalty on one course stops the whole sheet" with scenarios {
   })
 }
 
-test "so does a Go module that doesn't answer" with scenarios {
+test "a Go module that doesn't answer stops the whole sheet" with scenarios {
   mode = each(modes)
   ClubPenalties.calculate.answer_next(:timed_out)
   with_tool(() => {

@@ -28,7 +28,7 @@ test "a made-up event goes from its two files to the right sheet and slips" with
   check_event(courses, edit rng)
 }
 
-test "so does one where half of the cards weren't cleared" with scenarios {
+test "the output is the models' when half of the cards weren't cleared" with scenarios {
   var rng = random.new(each(0..100))
   var courses = made_up_event(edit rng)
   for edit course in courses {
@@ -43,7 +43,7 @@ test "so does one where half of the cards weren't cleared" with scenarios {
   check_event(courses, edit rng)
 }
 
-test "so does one with limits of many hours" with scenarios {
+test "the output is the models' when the limits are many hours" with scenarios {
   var rng = random.new(each(0..50))
   var courses = made_up_event(edit rng)
   for edit course in courses {
@@ -57,7 +57,7 @@ test "so does one with limits of many hours" with scenarios {
 // This reaches the ends of the ranges of times and codes. Only what input.stet refuses is mended: a
 // name that's empty or used twice, a course with no controls, a run that took no time, and a finish
 // that has no start or is too late to write.
-test "so does an event with any times and codes at all" (drawn: List<Course>, seed: Int)
+test "the output is the models' for any times and codes" (drawn: List<Course>, seed: Int)
     with scenarios {
   var courses = copy drawn, rng = random.new(seed)
   for at, edit course in courses {
@@ -132,7 +132,7 @@ test "the made-up events' sheets have plenty of every kind of line" {
   }
 }
 
-test "so do their slips" {
+test "the made-up events' slips have plenty of every kind of line" {
   var printed = ""
   for seed in 0..50 {
     var rng = random.new(seed)

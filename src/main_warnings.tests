@@ -33,7 +33,7 @@ test "a win with no punch from today stands, but the organizer is warned" with s
   })
 }
 
-test "there's a warning too if old punches put the blame on another control" with scenarios {
+test "the organizer is warned if old punches put the blame on another control" with scenarios {
   mode = each(modes)
   runners = ann_and_bo("", "32@9:05:00 33@9:10:00 34@9:15:00 31@10:03:00 32@10:07:00")
   with_files(four_controls, runners, () => {
@@ -96,7 +96,7 @@ test "a run that fails gives only its failure" with scenarios {
   })
 }
 
-test "even if it's only the output that's lost" with scenarios {
+test "a run whose output is lost gives no warnings" with scenarios {
   mode = each(modes)
   with_files(four_controls, ann_and_bo("", "31@9:00:00"), () => {
     process = start_command("{mode}courses runners")

@@ -6,7 +6,7 @@ fn places(finishers: [Finisher]) -> Text {
   rank(finishers).map(placing => "{placing.place} {placing.finisher.runner.name}").join(", ")
 }
 
-test "nobody finished" { expect places([]) == "" }
+test "with no finishers, there are no places" { expect places([]) == "" }
 
 test "the lowest total wins" {
   expect places([finisher("Ann", 100, 60), finisher("Bo", 150), finisher("Cy", 90)])

@@ -20,7 +20,7 @@ test "an empty row is ignored, wherever it is and however many cells it has" {
   expect read_courses(lines.join("\n")) == expected
 }
 
-test "other columns may share a heading, but one that's read may not" {
+test "columns that aren't read may share a heading, but one that's read may not" {
   expect read_courses("note,course,limit,controls,Note,note\nx,A,1:00:00,31,y,z")
     == event_from("A,1:00:00,31")
   expect read_courses("course,limit,controls,Limit\nA,1:00:00,31,2:00:00") fails Mistake {
@@ -54,7 +54,7 @@ test "two ditto marks can't join one runner's name to another's run" {
   expect read_runners(text, event_from(two_courses)) fails Mistake { line: 3, message: unclosed }
 }
 
-test "not even if a row was typed without its empty cells" {
+test "ditto marks can't join rows when one was typed without its empty cells" {
   text = """
     runner,club,course,start,finish,punches
     Cy,",Long
@@ -64,7 +64,7 @@ test "not even if a row was typed without its empty cells" {
   expect read_runners(text, event_from(two_courses)) fails Mistake { line: 2, message: unclosed }
 }
 
-test "or has a note with a line break" {
+test "ditto marks can't join rows when one has a note with a line break" {
   text = """
     runner,club,course,note,start,finish,punches
     Ann,OK Ravinen,Long,,10:00:00,10:30:00,31 32 31
@@ -76,7 +76,7 @@ test "or has a note with a line break" {
   expect read_runners(text, event_from(two_courses)) fails Mistake { line: 3, message: unclosed }
 }
 
-test "nor can they give one course another's limit and controls" {
+test "ditto marks can't give one course another's limit and controls" {
   text = """
     course,map,limit,note,controls
     Easy,Hill,0:30:00,,35
@@ -88,16 +88,16 @@ test "nor can they give one course another's limit and controls" {
   expect read_courses(text) fails Mistake { line: 3, message: unclosed }
 }
 
+test "stray quotes can't join a row to the header, even if the rest are joined to match" {
+  joined = "course,limit,controls,\"climb\nLong\",1:00:00,31,80 m\n"
+  rest = each("", "Short,0:30:00,33,\"\nEasy\",0:20:00,34,\n")
+  expect read_courses(joined + rest) fails Mistake { line: 1, message: unclosed }
+}
+
 test "a wrapped heading is refused, whatever is below it" {
   header = "course,limit,controls,\"climb\n(m)\",map,note\n"
   rest = each("", "A,1:00:00,31 32 33,80,Hill,Steep\n", "A,1:00:00,31,80,Hill,\"Steep\nand wet\"\n")
   expect read_courses(header + rest) fails Mistake { line: 1, message: unclosed }
-}
-
-test "nor can they join a row to the header, even if the rest are joined to match" {
-  joined = "course,limit,controls,\"climb\nLong\",1:00:00,31,80 m\n"
-  rest = each("", "Short,0:30:00,33,\"\nEasy\",0:20:00,34,\n")
-  expect read_courses(joined + rest) fails Mistake { line: 1, message: unclosed }
 }
 
 test "a quoted note may have commas and doubled quotes, in the first column or the last" {
@@ -107,7 +107,7 @@ test "a quoted note may have commas and doubled quotes, in the first column or t
   expect read_courses("note,course,limit,controls\n{note},A,1:00:00,31") == expected
 }
 
-test "but it may not have line breaks" {
+test "a quoted note may not have line breaks" {
   note = "\"Hilly, wet, steep\nand long, so bring water,\na whistle, and a map\""
   text = each(
     "course,limit,controls,note\nA,1:00:00,31,{note}",
@@ -117,7 +117,7 @@ test "but it may not have line breaks" {
   expect read_courses(text) fails Mistake { line: 2, message: unclosed }
 }
 
-test "other misplaced quotes, and a CR alone, have their own messages" {
+test "a quote inside a cell, text after a quote and a CR alone each have their own message" {
   above = with_course_header("{two_courses}\n")
   expect mistake_in("{above}A 5\",1:00:00,31") == csv_mistake(4, :bare_quote)
   expect mistake_in("{above}\"A\" 5,1:00:00,31") == csv_mistake(4, :text_after_quote)
@@ -159,7 +159,7 @@ test "stray quotes never change the runners: the file is read as it was meant, o
   expect found == read_runners(text, courses)
 }
 
-test "nor do they change the courses" {
+test "stray quotes never change the courses: the file is read as it was meant, or refused" {
   var rng = random.new(each(0..5000))
   text = "course,limit,controls,climb\nLong,1:00:00,31 32,80 m\nShort,0:30:00,33,\nEasy,0:20:00,34,"
   found = read_courses(with_stray_quotes(text, edit rng)) catch _ { return }

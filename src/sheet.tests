@@ -84,11 +84,11 @@ test "any name is printed alike in the heading, the ranking and the list below i
   check_printed_alike(middle)
 }
 
-test "so is one with an invisible mark" {
+test "a name with an invisible mark is printed alike all through the sheet" {
   check_printed_alike("{each(invisible_marks.char_list())}")
 }
 
-test "ordinals" {
+test "positions on a course are written as 1st, 2nd, 11th and 21st" {
   numbers: List<Int> = [1, 2, 3, 4, 10, 11, 12, 13, 21, 22, 23, 101, 111]
   expect numbers.map(number => ordinal(number)).join(" ")
     == "1st 2nd 3rd 4th 10th 11th 12th 13th 21st 22nd 23rd 101st 111th"

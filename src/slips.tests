@@ -245,7 +245,7 @@ test "a card that wasn't cleared gets today's splits, and the leg that it won" {
     """
 }
 
-test "so does one that holds a whole earlier run" {
+test "a card that holds a whole earlier run gets today's splits" {
   runners = """
     Cai Wong,Short,11:00:00,11:14:00,31@9:05:00 32@9:12:00 33@9:18:00 31@11:03:00 36@11:05:00 32@11:08:00 32@11:08:02 33@11:13:00
     """
@@ -292,7 +292,7 @@ test "a punch a second before the start is old, and one at the start isn't" {
     """
 }
 
-test "nor is a punch with no time, or one after the finish" {
+test "a punch with no time, or one after the finish, isn't old" {
   runners = """
     Finn Moe,Short,10:00:00,10:12:00,31@9:00:00 40@9:05:00 31 31@10:03:00 32@10:07:00 33@10:11:00
     Gus Hall,Short,10:00:00,10:13:00,31@15:00:00 31@10:03:00 32@10:07:00 33@10:11:30
@@ -320,7 +320,7 @@ test "nor is a punch with no time, or one after the finish" {
     """
 }
 
-test "a runner without a place has old punches too, unless they have no start" {
+test "the slip of a runner without a place looks past old punches, unless they have no start" {
   runners = """
     Hana Ito,Short,10:00:00,,31@9:00:00 31@10:05:00 32@10:12:00
     Ivo Kask,Short,,,31@9:00:00 40@9:05:00 31@10:05:00 32@10:12:00

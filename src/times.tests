@@ -4,7 +4,7 @@ test "times are read and written as H:MM:SS" {
   expect format(3723) == "1:02:03" and format(59) == "0:00:59" and format(360_000) == "100:00:00"
 }
 
-test "anything else is refused" {
+test "a time that isn't H:MM:SS or HH:MM:SS is refused" {
   for text in ["", "90", "1:30", "1:2:03", "1:02:3", "1:60:00", "1:00:60", "100:00:00"] {
     expect parse(text) is none
   }

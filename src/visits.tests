@@ -26,19 +26,19 @@ test "a visit looks past old punches to today's earliest" {
     == Matching { visits: [:punched(2), :punched(5)], others: [0, 1, 3, 4] }
 }
 
-test "with none from today, it takes the earliest old one" {
+test "a visit with no punch from today takes the earliest old one" {
   expect matched([31, 32], [31, 40, 31, 32, 32], old_at: [0, 1, 2, 3])
     == Matching { visits: [:punched(0), :punched(4)], others: [1, 2, 3] }
 }
 
-test "it keeps an old punch if today's would leave none for a later visit" {
+test "a visit keeps an old punch if today's would leave none for a later visit" {
   expect matched([31, 32, 33], [31, 32, 33, 31, 33], old_at: [0, 1, 2])
     == Matching { visits: [:punched(0), :punched(1), :punched(4)], others: [2, 3] }
   expect matched([31, 32, 31], [31, 32, 31], old_at: [0])
     == Matching { visits: [:punched(0), :punched(1), :punched(2)], others: [] }
 }
 
-test "but a later visit may make do with an old punch, and a blamed one needs none" {
+test "a visit takes today's punch if each later one is blamed or still has an old punch" {
   expect matched([31, 32, 33], [31, 31, 32], old_at: [0, 2])
     == Matching { visits: [:punched(1), :punched(2), :blamed(:missing)], others: [0] }
 }

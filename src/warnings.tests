@@ -18,11 +18,11 @@ test "old punches that change no fault get no warning" {
   expect not is_warned("10:00:00,10:30:00,99@9:00:00")
 }
 
-test "but those that only turn a missing visit into one that's out of order do" {
+test "old punches that only turn a missing visit into one that's out of order get a warning" {
   expect is_warned("10:00:00,{each("10:30:00", "")},33@9:00:00 31 32")
 }
 
-test "so do those that only move the blame" {
+test "old punches that only move the blame get a warning" {
   expect is_warned("10:00:00,10:30:00,31@9:00:00 33 32 31")
 }
 
