@@ -65,7 +65,8 @@ Each runner has a start, a finish, and their punches in the order that they were
 
 An `=` marks a tie. The penalty is two minutes for each started minute over the limit. `31 (4th)` is
 the course's fourth control, whose code is 31. A control is missing once for each punch that it's
-short of the course's visits to it, and any other fault is out of order.
+short of the course's visits to it, and any other fault is out of order. A runner who didn't finish
+is told their faults too.
 
 ## Printing split slips
 With `--splits`, the program prints a slip for each runner in place of the sheet. This is the first:
@@ -86,8 +87,8 @@ With `--splits`, the program prints a slip for each runner in place of the sheet
 
 Elapsed is the time since the start, and Split is the time for that leg. Rank and Behind compare it
 with everyone on the course who has a split for the leg, placed or not. Control clocks go wrong, so
-a slip shows `-` for a time that's unknown, outside the run or earlier than one above it. NOTES.md
-has the finer rules.
+a slip shows `-` for a time that's unknown, outside the run or earlier than one shown above it.
+NOTES.md has the finer rules.
 
 ## Uncleared cards and warnings
 A card that wasn't cleared still holds punches from an earlier run. A punch is *old* if it has a
@@ -184,7 +185,7 @@ card, even from an earlier run.**
   its limit and the times of those who get a place. There are results just when a plausible answer
   comes in time. The program can't get penalties except through their check, and never uses Go's
   ranking.
-- **A slip's numbers follow the rules in NOTES.md.** That covers which punch each visit takes,
+- **A slip's numbers follow the rules here and in NOTES.md:** which punch each visit takes,
   Elapsed and Split, and, given a leg's splits, the ranks, ties and gaps. Each punch is used once,
   the other punches are in card order, and the blame is the sheet's. No split is negative, and a
   full set adds up to the running time. If today's punches complete the course, old ones at the
