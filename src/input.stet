@@ -69,6 +69,8 @@ fn add_runners(runner_rows: [Row], take courses: List<Course>) -> List<Course> {
     }
 
     invariant has_no_repeats(runner_rows[..done])
+
+    // Only the lists of runners change. Without this line, the proof needs a long search.
     invariant are_same_courses(courses, old courses)
 
     name = name_in(row, "runner")

@@ -122,6 +122,8 @@ pub fn match_up(
     // Each choice leaves enough punches for the visits that remain.
     invariant visited_in_order(credited[done..], codes[at..])
     invariant take_preferred(visits, controls, codes, old_flags, found)
+
+    // Each punch before `at` has been used once.
     invariant use_each_once(visits, others, at)
 
     if found.first_where(fault => fault.index == index) is some(fault) {

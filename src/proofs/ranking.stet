@@ -30,5 +30,7 @@ pub proof fn same_finishers(placings: [Placing], finishers: [Finisher]) {
   ranked = placings.map(placing => placing.finisher)
   permutation_map(ranked, finishers, finisher => finisher.runner)
   prove ranked.map(finisher => finisher.runner) == placings.map(placing => placing.finisher.runner)
+
+  // The same goes for each runner together with their penalty.
   permutation_map(ranked, finishers, finisher => (finisher.runner, Int(finisher.penalty)))
 }

@@ -59,7 +59,6 @@ proof fn same_elapsed(
   require any second: [Visit] { follow_from(after, second, uncleared, controls) }
   claim after == before
 
-  prove uncleared.codes()[front..] == cleared.codes()
   prove every today: [Int] {
     every first: [Visit] {
       every second: [Visit] {
